@@ -1,0 +1,90 @@
+// The state of the basement. It's all worked out from the log, so that nothing can be broken
+// without an entry that broke it.
+import ../world/cables { Cable, link_of }
+import ../world/machines { Machine }
+import ./logbook { Entry, Part }
+
+// Entry `at` disconnected the part, and no later entry connected it again.
+pub spec fn is_standing_cut(log: [Entry], at: Int, part: Part) -> Bool {
+  0 <= at < log.size
+    and log[at].move.disconnects(part)
+    and every later in at + 1..log.size { not log[later].move.connects(part) }
+}
+
+// Returns the position of the entry that has left this part disconnected, if it is.
+pub fn cut_by(log: [Entry], part: Part) -> Size? {
+  claim if result is some(at) { is_standing_cut(log, at, part) }
+  claim if result is none {
+    every at in 0..log.size { not is_standing_cut(log, at, part) }
+  }
+
+  latest =
+    try log.find_last_where(entry => entry.move.disconnects(part) or entry.move.connects(part))
+  if log[latest].move.disconnects(part) { latest } else { none }
+}
+
+pub fn is_on(log: [Entry], machine: Machine) -> Bool { cut_by(log, :machine(machine)) is none }
+
+pub fn is_plugged_in(log: [Entry], cable: Cable) -> Bool { cut_by(log, :cable(cable)) is none }
+
+// Returns the machine that the cable is plugged into, or was last pulled out of.
+pub fn machine_of(log: [Entry], cable: Cable) -> Machine {
+  latest = log.last_where(entry => entry.move is :reroute(moved, _) and moved == cable)
+  if latest?.move is some(:reroute(_, machine)) { machine } else { cable.first_machine }
+}
+
+pub fn plugged_into(log: [Entry], machine: Machine) -> List<Cable> {
+  Cable.all.filter(cable => machine_of(log, cable) == machine and is_plugged_in(log, cable))
+}
+
+pub fn free_sockets(log: [Entry], machine: Machine) -> Int {
+  machine.sockets - plugged_into(log, machine).size
+}
+
+// Returns the part that this one relies on directly.
+fn supplier(log: [Entry], part: Part) -> Part? {
+  match part {
+    :cable(cable) => Part.machine(machine_of(log, cable))
+    :machine(machine) => Part.cable(try link_of(machine))
+  }
+}
+
+// Lists a part and all that it relies on: a cable, its machine, that machine's link, and so on.
+pub fn chain(log: [Entry], start: Part) -> List<Part> {
+  claim result.first() == start
+  claim every i in 0..result.size { result.get(i + 1) == supplier(log, result[i]) }
+
+  var parts: List<Part> = [start]
+  while supplier(log, parts[parts.size - 1]) is some(next) { parts.push(next) }
+  parts
+}
+
+pub fn is_broken(log: [Entry], start: Part) -> Bool {
+  chain(log, start).any(part => cut_by(log, part) is not none)
+}
+
+// Returns the positions of the entries that break the chain from `start`.
+pub fn cuts_in_chain(log: [Entry], start: Part) -> List<Size> {
+  claim result.is_empty() == not is_broken(log, start)
+  claim every at in result {
+    any part in chain(log, start) { is_standing_cut(log, at, part) }
+  }
+
+  claim every part in chain(log, start) {
+    if cut_by(log, part) is some(at) { result.has(at) }
+  }
+
+  chain(log, start).filter_map(part => cut_by(log, part))
+}
+
+// There's one dust sheet. The machine under it goes on running, and is counted as retired.
+pub fn spared(log: [Entry]) -> Machine? {
+  latest = try log.last_where(entry => entry.move is :spare(_) | :uncover)
+  if latest.move is :spare(machine) { machine } else { none }
+}
+
+pub fn count_off(log: [Entry]) -> Int { Machine.all.count(machine => not is_on(log, machine)) }
+
+pub fn count_retired(log: [Entry]) -> Int {
+  Machine.all.count(machine => not is_on(log, machine) or spared(log) == machine)
+}
