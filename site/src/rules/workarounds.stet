@@ -1,0 +1,88 @@
+// How the staff get by when a job stops working, and the friendships that come of it.
+import ../world/calendar { Day }
+import ../world/jobs { Job }
+import ../world/machines { Machine }
+import ../world/people { Person, are_acquainted, knows_machine }
+import ./logbook { Entry, Part }
+import ./wiring
+
+// Someone can run their own lead down the stairs to a machine, borrow the cable of a colleague's
+// job, or have a colleague do the work by hand.
+pub type Way = lead(Machine) | borrow(Job) | by_hand(Person)
+
+pub data Workaround { day: Day, job: Job, way: Way }
+
+pub fn Way.helper(self) -> Person? {
+  match self {
+    :lead(_) => none
+    :borrow(job) => job.person
+    :by_hand(person) => person
+  }
+}
+
+// Returns the first part of the chain that this way depends on.
+pub fn Way.start(self) -> Part? {
+  match self {
+    :lead(machine) => Part.machine(machine)
+    :borrow(job) => Part.cable(job.cable)
+    :by_hand(_) => none
+  }
+}
+
+pub fn Way.works(self, log: [Entry]) -> Bool {
+  start = @start() else return true
+  not wiring.is_broken(log, start)
+}
+
+// A workaround becomes a habit, so it lasts until another replaces it.
+pub fn way_for(workarounds: [Workaround], job: Job) -> Way? {
+  workarounds.last_where(workaround => workaround.job == job)?.way
+}
+
+// Two people are friends for good once either has helped the other.
+pub fn are_friends(workarounds: [Workaround], a: Person, b: Person) -> Bool {
+  workarounds.any(workaround => {
+    (helped, helper) = (workaround.job.person, workaround.way.helper())
+    (helped == a and helper == b) or (helped == b and helper == a)
+  })
+}
+
+// People know their old acquaintances, their friends, and their friends' acquaintances.
+pub fn knows_person(workarounds: [Workaround], person: Person, other: Person) -> Bool {
+  if person == other { return false }
+  are_acquainted(person, other)
+    or Person.all.any(
+      friend => are_friends(workarounds, person, friend)
+        and (friend == other or are_acquainted(friend, other))
+    )
+}
+
+pub fn knows_of(workarounds: [Workaround], person: Person, way: Way) -> Bool {
+  match way {
+    :lead(machine) => knows_machine(person, machine)
+    :borrow(job) => knows_person(workarounds, person, job.person)
+    :by_hand(helper) => knows_person(workarounds, person, helper)
+  }
+}
+
+// Lists the ways in which a job could be done, starting with those that ask least of other people.
+fn ways_to_do(job: Job) -> List<Way> {
+  kind = job.cable.kind()
+  leads = Machine.all.filter(machine => machine.kind == kind).map(machine => Way.lead(machine))
+  loans = Job.all.filter(other => other.cable.kind() == kind).map(other => Way.borrow(other))
+  favors = Person.all.filter(person => person.knack == kind).map(person => Way.by_hand(person))
+  leads + loans + favors
+}
+
+pub fn choose(log: [Entry], workarounds: [Workaround], job: Job) -> Way? {
+  claim if result is some(way) { knows_of(workarounds, job.person, way) and way.works(log) }
+
+  // Nobody goes without while they know of a way that would work.
+  claim if result is none {
+    every way in ways_to_do(job) {
+      not (knows_of(workarounds, job.person, way) and way.works(log))
+    }
+  }
+
+  ways_to_do(job).first_where(way => knows_of(workarounds, job.person, way) and way.works(log))
+}
