@@ -1,0 +1,22 @@
+// A trouble lasts from a symptom until its job runs again.
+import ../world/calendar { Day }
+import ./symptoms { Symptom }
+
+// People wait this many days before they give up on the technician. No move takes longer, so
+// there's always a chance to answer in time.
+pub const patience = 14
+
+// The technician mended the chain, or came upstairs and helped to find a workaround, or else the
+// person coped by finding one alone.
+pub type Outcome = mended | helped | coped
+
+pub data Ending { day: Day, outcome: Outcome }
+pub data Trouble { symptom: Symptom, ending: Ending? = none }
+
+// Returns the last day on which an answer is in time.
+pub fn Trouble.deadline(self) -> Day { @symptom.day + patience }
+
+pub fn Trouble.was_left_too_long(self, today: Day) -> Bool {
+  ending = @ending else return today > @deadline()
+  ending.outcome == :coped or ending.day > @deadline()
+}
