@@ -1,7 +1,9 @@
 // The year as it's played: the technician's moves, and the working days that follow them.
 import ../world/cables { Cable }
 import ../world/calendar { Day, last_day, weeks_in_year }
-import ../world/jobs { Job }
+import ../world/jobs { Job, jobs_of }
+import ../world/people { Person }
+import ./knowledge
 import ./logbook { Entry, Move, Part }
 import ./refusals { Refusal }
 import ./symptoms { Symptom, can_run, is_explained_by, symptom_on }
@@ -73,6 +75,7 @@ pub fn Game.play(edit self, move: Move) -> Bool {
 
   if @refusal(move) is not none { return false }
   if move != :wait { @log.push(Entry { day: @today, move }) }
+  if move is :visit(person) { @have_tea(person) }
   for _ in 0..7 * move.weeks() { @pass_day() }
   true
 }
@@ -82,6 +85,17 @@ pub fn replay(moves: [Move]) -> Game {
   var game = Game()
   for move in moves { _ = game.play(move) }
   game
+}
+
+// Over tea, people own up to their troubles, and the technician owns up to any cut that's known to
+// be theirs. Then the two look for a workaround together.
+fn Game.have_tea(edit self, person: Person) {
+  for job in jobs_of(person) {
+    if not knowledge.is_known_broken(self, job) { continue }
+    if @work_around(job, @today) and @open_trouble(job) is some(at) {
+      @end_trouble(at, @today, :helped)
+    }
+  }
 }
 
 fn Game.pass_day(edit self) {

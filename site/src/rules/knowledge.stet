@@ -1,0 +1,50 @@
+// What the technician has found out. The page shows no more than this until the year is over.
+import ../world/cables { Cable }
+import ../world/jobs { Job, jobs_of }
+import ../world/people { Person }
+import ./game { Game }
+import ./symptoms { Symptom }
+import ./troubles { Trouble }
+
+pub fn has_visited(game: Game, person: Person) -> Bool {
+  game.log.any(entry => entry.move == :visit(person))
+}
+
+pub fn has_traced(game: Game, cable: Cable) -> Bool {
+  game.log.any(entry => entry.move == :trace(cable))
+}
+
+// Following a cable to someone's desk is as good a way to meet them as tea is.
+pub fn has_met(game: Game, person: Person) -> Bool {
+  has_visited(game, person) or jobs_of(person).any(job => has_traced(game, job.cable))
+}
+
+pub fn has_visited_since(game: Game, symptom: Symptom) -> Bool {
+  game.log.any(entry => entry.move == :visit(symptom.job.person) and entry.day > symptom.day)
+}
+
+// A complaint is heard at once, but a silence only by going upstairs to ask.
+pub fn has_heard(game: Game, symptom: Symptom) -> Bool {
+  not symptom.job.is_quiet() or has_visited_since(game, symptom) or game.is_over()
+}
+
+pub fn heard_troubles(game: Game) -> List<Trouble> {
+  game.troubles.filter(trouble => has_heard(game, trouble.symptom))
+}
+
+pub fn knows_far_end(game: Game, cable: Cable) -> Bool {
+  game.is_over()
+    or has_traced(game, cable)
+    or game.troubles.any(
+      trouble => trouble.symptom.job.cable == cable and has_heard(game, trouble.symptom)
+    )
+}
+
+// People say what they do over tea, but they have no idea which cable it takes.
+pub fn knows_job(game: Game, job: Job) -> Bool {
+  has_visited(game, job.person) or knows_far_end(game, job.cable)
+}
+
+pub fn is_known_broken(game: Game, job: Job) -> Bool {
+  knows_far_end(game, job.cable) and not game.can_run(job)
+}
