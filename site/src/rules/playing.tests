@@ -25,3 +25,14 @@ pub fn finished(moves: [Move]) -> Game {
   while game.play(:wait) {}
   game
 }
+
+// Seven machines go and an eighth is spared, without any job ever being broken when it's needed.
+pub fn careful_plan() -> List<Move> {
+  [
+    off(:telex), :disconnect(:cable(:typing_pool)), :disconnect(:cable(:parasols)),
+    :reroute(:patterns, :bertha), off(:caxton), :disconnect(:cable(:caxton_link)),
+    :reroute(:letters, :bertha), off(:quill), :reroute(:tax, :mother), off(:domesday),
+    :reroute(:stocktake, :magpie), off(:squirrel), :reroute(:birthdays, :magpie), off(:temp2),
+    :reroute(:chess, :pigeon), :reroute(:night_school, :hermes), off(:gossip), :spare(:tock),
+  ]
+}

@@ -1,0 +1,64 @@
+import ../world/cables { link_of }
+import ../world/machines { Kind, Machine }
+import ./logbook { Move }
+import ./playing { back_on, careful_plan, finished, off, weeks }
+
+test "doing nothing harms nobody and notices nobody" {
+  game = finished([])
+  expect Person.all.all(person => regard(game, person) == :polite)
+  expect quota_result(game) == :missed
+}
+
+test "the ledger can end in each way" {
+  cut: List<Move> = [:disconnect(:cable(:ledger))]
+  mend: List<Move> = [:reconnect(:cable(:ledger))]
+  tea: List<Move> = [:visit(:finch)]
+  expect regard(finished(cut + weeks(2) + mend), :finch) == :thankful(:ledger)
+  expect regard(finished(cut + weeks(2) + tea), :finch) == :fond
+  expect regard(finished(cut + weeks(3) + tea), :finch) == :forgiving(:ledger)
+  expect regard(finished(tea + cut + weeks(3) + mend), :finch) == :hurt(:ledger)
+  expect regard(finished(weeks(51) + cut), :finch) == :hurt(:ledger)
+}
+
+test "someone with no workaround forgives a late repair" {
+  game = finished([off(:pigeon)] + weeks(9) + [back_on(:pigeon)])
+  expect regard(game, :stan) == :forgiving(:forecast)
+}
+
+test "a yearly job that's cut after its day leaves a surprise for next year" {
+  game = finished([Move.visit(:maureen)] + weeks(20) + [off(:domesday)])
+  expect game.troubles.is_empty()
+  expect regard(game, :maureen) == :unaware(:tax) and noticed_in_time(game).is_empty()
+}
+
+test "there's time to meet the quota on paper and notice everyone" {
+  game = finished(careful_plan() + Person.all.map(person => Move.visit(person)))
+  expect game.troubles.is_empty() and game.workarounds.is_empty()
+  expect quota_result(game) == :met_on_paper and noticed_in_time(game).size == 12
+}
+
+test "with warnings, eight can really go and everyone still be noticed" {
+  last_machine: List<Move> = [
+    :trace(:lemon_tree), :trace(:franking), :uncover, off(:tock), :visit(:kit),
+  ]
+  game = finished(careful_plan() + last_machine + Person.all.map(person => Move.visit(person)))
+  expect quota_result(game) == :met and noticed_in_time(game).size == 12
+}
+
+fn has_sockets_for_every_job(kept: [Machine]) -> Bool {
+  Kind.all.all(kind => {
+    plugs = Job.all.count(job => job.cable.kind() == kind)
+      + kept.count(machine => link_of(machine)?.kind() == kind)
+    plugs <= kept.filter(machine => machine.kind == kind).sum(machine => machine.sockets)
+  })
+}
+
+test "it takes nine machines to keep every job on its own cable, which is one too many" {
+  var fewest = 16
+  for choice in 0..1 << 16 {
+    kept = Machine.all.filter(machine => ((choice >> Int(machine)) & 1) == 1)
+    if kept.size < fewest and has_sockets_for_every_job(kept) { fewest = kept.size }
+  }
+
+  expect fewest == 9 and quota == 8
+}
