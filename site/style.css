@@ -27,3 +27,8 @@ body { margin: 0; color: var(--ink); background: var(--wallpaper) }
 .kind-records { --kind: #6db3f2 }
 .kind-phone { --kind: #74d18c }
 .kind-clock { --kind: #f28ba8 }
+
+/* Buttons stand proud of the window, as they did in 1999. */
+button:not(.plain, .link, .ghost, [role]) { border: 1.5px solid var(--ink); box-shadow: 2px 2px 0 #0003 }
+button:not(.plain, .link, .ghost, [role]):active { box-shadow: none }
+button small { font-weight: normal; color: inherit; opacity: 0.8 }

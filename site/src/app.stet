@@ -1,9 +1,14 @@
-import ./basement/picture { Picture }
-import ./desktop/frame { Frame }
+import widgets/tooltips
+import ./basement/basement { Basement }
+import ./desktop/taskbar { Taskbar }
 
 view Page() {
-  <main class="desktop light">
-    <h1 class="sr-only">"Who Still Uses This"</h1>
-    <Frame title="Basement"><Picture/></Frame>
-  </main>
+  <div class="desktop light">
+    <main>
+      <h1 class="sr-only">"Who Still Uses This"</h1>
+      <div class="windows"><Basement/></div>
+    </main>
+    <Taskbar/>
+    <tooltips.Tooltips/>
+  </div>
 }

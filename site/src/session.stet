@@ -11,9 +11,7 @@ live saved = storage.slot("year", Saved {})
 live moves = @saved.value.moves
 pub live year: Game = replay(@moves)
 
-// Returns false if the move is refused.
-pub fn play(move: Move) -> Bool {
-  if @year.refusal(move) is not none { return false }
+pub fn play(move: Move) {
+  if @year.refusal(move) is not none { return }
   @saved.change(it => it.moves.push(move))
-  true
 }

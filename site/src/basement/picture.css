@@ -2,6 +2,7 @@
 text { font: bold 18px var(--font-typed); text-anchor: middle }
 
 .wire path { fill: none; stroke-linecap: round }
+.reach { stroke: transparent; stroke-width: 13 }
 .outline { stroke: #17161c; stroke-width: 7.5 }
 .core { stroke: var(--kind); stroke-width: 3.5 }
 .plug rect { fill: var(--kind); stroke: #17161c; stroke-width: 2 }
@@ -18,6 +19,13 @@ text { font: bold 18px var(--font-typed); text-anchor: middle }
 .nameplate text { fill: #17161c }
 .off .nameplate rect { fill: #2c2d38 }
 .off .nameplate text { fill: #a3a3b0; text-decoration: line-through }
+
+.choosable { cursor: pointer; outline: none; transition: opacity 0.25s }
+.dimmed { opacity: 0.5 }
+.dimmed .core { stroke-opacity: 0.45 }
+[aria-pressed="true"] .core { stroke-width: 5 }
+[aria-pressed="true"] .outline, :focus-visible > * > .outline { stroke: #fff; stroke-width: 9 }
+:is([aria-pressed="true"], .choosable:focus-visible) :is(.disc, .nameplate rect) { stroke: #fff; stroke-width: 4 }
 
 @media (prefers-reduced-motion: no-preference) {
   .wire path { transition: d 0.5s }

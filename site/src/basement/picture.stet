@@ -1,4 +1,5 @@
 // The drawing of the basement.
+import ../rules/logbook { Part }
 import ../rules/wiring
 import ../session
 import ../world/cables { Cable }
@@ -6,6 +7,7 @@ import ../world/machines { Machine }
 import ./cabinets { Cabinet, DustSheet }
 import ./layout { DrawnCable }
 import ./room
+import ./selection
 
 pub view Picture() {
   live drawn_cables = layout.draw_cables(session.year.log)
@@ -16,15 +18,38 @@ pub view Picture() {
     role="group"
     aria-label="Machines and cables"
   >
-    <room.Walls/>
-    for drawn in @drawn_cables { <Wire drawn={drawn}/> }
+    <g on.click={selection.choose(none)}><room.Walls/></g>
+    for drawn in @drawn_cables {
+      <Choosable part={:cable(drawn.cable)}><Wire drawn={drawn}/></Choosable>
+    }
     <room.Shelf/>
-    for machine in Machine.all { <Unit machine={machine}/> }
+    for machine in Machine.all {
+      <Choosable part={:machine(machine)}><Unit machine={machine}/></Choosable>
+    }
   </svg>
+}
+
+view Choosable(part: Part, children: view()) {
+  <g
+    class="choosable"
+    class.dimmed={selection.is_dimmed(part)}
+    role="button"
+    tabindex="0"
+    aria-label={part.title()}
+    aria-pressed={selection.chosen == part}
+    on.click={selection.choose(part)}
+    on.keydown.enter={selection.choose(part)}
+    on.keydown.space.prevent={selection.choose(part)}
+    on.pointerenter={selection.hover(part)}
+    on.pointerleave={selection.hover(none)}
+  >
+    children()
+  </g>
 }
 
 view Wire(drawn: DrawnCable) {
   <g class="wire kind-{drawn.cable.kind().name}" class.loose={drawn.is_loose}>
+    <path class="reach" d={drawn.path}/>
     <path class="outline" d={drawn.path}/>
     <path class="core" d={drawn.path}/>
     <g class="plug" transform={drawn.plug.translation()}>

@@ -2,7 +2,7 @@
 import json { Json }
 import ../world/cables { Cable }
 import ../world/calendar { Day }
-import ../world/machines { Machine }
+import ../world/machines { Kind, Machine }
 import ../world/people { Person }
 
 pub type Part = machine(Machine) | cable(Cable)
@@ -39,5 +39,19 @@ pub fn Move.connects(self, part: Part) -> Bool {
     :reconnect(other) => other == part
     :reroute(cable, _) => part == :cable(cable)
     else => false
+  }
+}
+
+pub fn Part.title(self) -> Text {
+  match self {
+    :machine(machine) => machine.title
+    :cable(cable) => cable.title()
+  }
+}
+
+pub fn Part.kind(self) -> Kind {
+  match self {
+    :machine(machine) => machine.kind
+    :cable(cable) => cable.kind()
   }
 }

@@ -1,0 +1,66 @@
+import test_tabs { css, open_tab }
+
+with test_tabs
+
+test "the basement starts with everything running and plugged in" {
+  tab = open_tab("/")
+  expect tab.count(css(".unit")) == 16 and tab.count(css(".unit.off")) == 0
+  expect tab.count(css(".wire")) == 32 and tab.count(css(".wire.loose")) == 0
+}
+
+test "switching a machine off counts toward the quota, and outlasts a reload" {
+  tab = open_tab("/")
+  tab.click("BIG BEN")
+  tab.click("Switch off")
+  tab.reload()
+  expect tab.texts(css(".unit.off")) == ["BIG BEN"] and tab.is_visible("1 of 8 retired")
+  tab.click("BERTHA")
+  expect tab.is_visible("Running, but no use while BIG BEN is off.")
+  tab.click("BIG BEN")
+  tab.click("Switch on")
+  expect tab.is_visible("0 of 8 retired") and tab.is_visible("52 weeks left")
+}
+
+test "choosing a machine lights what it needs and what needs it" {
+  tab = open_tab("/")
+  tab.press_in("CAXTON", "enter")
+  expect tab.texts(css(".choosable:not(.dimmed) text")) == ["10", "CAXTON", "CUCKOO", "MAGPIE"]
+  expect tab.texts(css(".sockets li"))
+    == ["Cable 10 “top floor, north light” · Not used since you came.", "2 free sockets"]
+}
+
+test "after a week, lamps are lit for the daily and weekly jobs, and the first Tuesday's" {
+  tab = open_tab("/")
+  tab.click("Next week")
+  expect tab.texts(css(".cable-badge:has(.seen)"))
+    == ["1", "2", "3", "6", "13", "14", "15", "19", "24"]
+  tab.press_in("Cable 14", "enter")
+  expect tab.is_visible("Last used Thu 7 Jan.") and tab.is_visible("Mon 11 Jan")
+}
+
+test "rerouting takes two weeks, and the socket that it fills can't be had back" {
+  tab = open_tab("/")
+  tab.press_in("Cable 16", "enter")
+  tab.click("Unplug")
+  tab.press_in("Cable 3", "enter")
+  tab.click("Reroute")
+  tab.click("To QUILL")
+  expect tab.texts(css(".chain li")) == ["Cable 3", "QUILL", "QUILL's link", "TEMP2"]
+  expect tab.is_visible("Mon 18 Jan") and tab.count(css(".year .past")) == 2
+
+  tab.press_in("Cable 16", "enter")
+  expect tab.is_disabled("Plug back in")
+  expect tab.attribute("Plug back in", "data-tip") == "Every socket is taken."
+  expect tab.texts(css(".wire.loose")) == ["16"]
+}
+
+test "sparing a second machine moves the dust sheet" {
+  tab = open_tab("/")
+  for name in ["DOT", "TOCK"] {
+    tab.click(name)
+    tab.click("Quietly spare")
+  }
+
+  expect tab.texts(css(".unit:has(.dust-sheet)")) == ["TOCK"]
+  expect tab.is_visible("1 of 8 retired") and tab.is_disabled("Switch off")
+}

@@ -1,0 +1,47 @@
+.inspector {
+  display: flex;
+  flex: none;
+  flex-direction: column;
+  gap: 7px;
+  height: 168px;
+  padding: 10px 14px;
+  overflow: auto;
+  border-top: 2px solid var(--ink);
+  outline: none;
+}
+
+header, .actions, .chain { display: flex; flex-wrap: wrap; gap: 6px 8px; align-items: center }
+.actions { margin-left: auto }
+h3 { margin: 0; font-size: 18px }
+p, ul, ol, li { margin: 0; padding: 0; list-style: none }
+
+.tag {
+  padding: 2px 9px 2px 16px;
+  font: italic 13px var(--font-heading);
+  background: #ecd9a8;
+  clip-path: polygon(9px 0, 100% 0, 100% 100%, 9px 100%, 0 50%);
+}
+
+.hints, .sockets { display: grid; gap: 5px 22px }
+.hints { grid-template-columns: repeat(auto-fit, minmax(180px, 1fr)); color: var(--faint-ink) }
+.hints b { color: var(--ink) }
+.sockets { grid-template-columns: repeat(auto-fill, minmax(min(100%, 330px), 1fr)); font-size: 13px }
+.chain li + li::before { content: "→"; margin-right: 8px }
+
+.part {
+  display: inline-block;
+  width: auto;
+  padding: 1px 6px;
+  font: bold 13px/17px var(--font-typed);
+  color: var(--ink);
+  background: var(--kind);
+  border: 1px solid var(--ink);
+  border-radius: 2px;
+}
+
+.part.cut { color: var(--alarm); text-decoration: line-through; background: none; border: 1px dashed }
+
+@media (max-width: 999px) {
+  .inspector { height: auto; min-height: 230px }
+  .actions { width: 100% }
+}
