@@ -32,3 +32,7 @@ body { margin: 0; color: var(--ink); background: var(--wallpaper) }
 button:not(.plain, .link, .ghost, [role]) { border: 1.5px solid var(--ink); box-shadow: 2px 2px 0 #0003 }
 button:not(.plain, .link, .ghost, [role]):active { box-shadow: none }
 button small { font-weight: normal; color: inherit; opacity: 0.8 }
+
+/* A dialog that draws its own window or card. */
+dialog.bare { padding: 0; color: var(--ink); background: none; border: 0; box-shadow: none }
+dialog::backdrop { background: #10282ab8 }

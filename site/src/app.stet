@@ -1,6 +1,8 @@
 import widgets/tooltips
 import ./basement/basement { Basement }
 import ./desktop/taskbar { Taskbar }
+import ./session
+import ./upstairs/trips { TripReport }
 
 view Page() {
   <div class="desktop light">
@@ -9,6 +11,7 @@ view Page() {
       <div class="windows"><Basement/></div>
     </main>
     <Taskbar/>
+    if session.trip is some(trip) { <TripReport trip={trip}/> }
     <tooltips.Tooltips/>
   </div>
 }

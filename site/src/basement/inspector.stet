@@ -2,9 +2,11 @@
 import icons { Icon }
 import widgets/menus
 import ../desktop/move_button { MoveButton }
+import ../rules/knowledge { knows_far_end }
 import ../rules/logbook { Move, Part }
 import ../rules/wiring
 import ../session
+import ../story/far_ends { far_end }
 import ../story/findings
 import ../world/cables { Cable }
 import ../world/machines { Machine }
@@ -68,6 +70,7 @@ view MachineDetails(machine: Machine) {
 }
 
 view CableDetails(cable: Cable) {
+  live is_known = knows_far_end(session.year, cable)
   live is_plugged_in = wiring.is_plugged_in(session.year.log, cable)
 
   <header>
@@ -75,6 +78,9 @@ view CableDetails(cable: Cable) {
     <span class="muted">"A {cable.kind().name} cable"</span>
     if cable.goes_upstairs() { <span class="tag">{cable.tag}</span> }
     <div class="actions">
+      if cable.goes_upstairs() and not @is_known {
+        <MoveButton move={:trace(cable)} label="Trace upstairs"/>
+      }
       <RerouteMenu cable={cable}/>
       <MoveButton
         class.danger={@is_plugged_in}
@@ -88,7 +94,11 @@ view CableDetails(cable: Cable) {
       <li><PartButton part={part}/></li>
     }
   </ol>
-  <p class="state">{findings.last_use(session.year, cable)}</p>
+  <p class="state">
+    <b>{findings.purpose(session.year, cable)}</b>" "
+    <span>{findings.last_use(session.year, cable)}</span>
+  </p>
+  if cable.goes_upstairs() and @is_known { <p class="muted">{far_end(cable)}</p> }
 }
 
 view RerouteMenu(cable: Cable) {

@@ -1,16 +1,17 @@
 .picture { display: block; width: 100%; user-select: none }
 text { font: bold 18px var(--font-typed); text-anchor: middle }
 
-.wire path { fill: none; stroke-linecap: round }
+.wire > path { fill: none; stroke-linecap: round }
 .reach { stroke: transparent; stroke-width: 13 }
 .outline { stroke: #17161c; stroke-width: 7.5 }
 .core { stroke: var(--kind); stroke-width: 3.5 }
 .plug rect { fill: var(--kind); stroke: #17161c; stroke-width: 2 }
 .pins { stroke: #fff3cf; stroke-width: 2.5 }
-.loose .core { stroke-dasharray: 3 9 }
+.loose > .core { stroke-dasharray: 3 9 }
 
 .disc { fill: #2c2d38; stroke: var(--kind); stroke-width: 3 }
 .cable-badge text { fill: #f5efdc; font-size: 21px }
+.dead-end { opacity: 0.45 }
 .traffic { fill: #2c2d38; stroke: #17161c; stroke-width: 2.5 }
 .traffic.seen { fill: #fffbe0; filter: drop-shadow(0 0 6px #ffe680) }
 
@@ -28,6 +29,6 @@ text { font: bold 18px var(--font-typed); text-anchor: middle }
 :is([aria-pressed="true"], .choosable:focus-visible) :is(.disc, .nameplate rect) { stroke: #fff; stroke-width: 4 }
 
 @media (prefers-reduced-motion: no-preference) {
-  .wire path { transition: d 0.5s }
+  .wire > path { transition: d 0.5s }
   .plug { transition: transform 0.5s }
 }

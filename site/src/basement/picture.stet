@@ -1,8 +1,11 @@
 // The drawing of the basement.
+import ../rules/knowledge { knows_far_end }
 import ../rules/logbook { Part }
 import ../rules/wiring
 import ../session
+import ../upstairs/portraits { Face }
 import ../world/cables { Cable }
+import ../world/jobs { job_on }
 import ../world/machines { Machine }
 import ./cabinets { Cabinet, DustSheet }
 import ./layout { DrawnCable }
@@ -60,10 +63,20 @@ view Wire(drawn: DrawnCable) {
   </g>
 }
 
+// A cable's number gives way to a face once you know whose it is.
 view Badge(cable: Cable) {
   <g class="cable-badge" transform={layout.hole_of(cable).translation()}>
     <circle class="disc" cy="-26" r="21"/>
-    <text y="-19">{cable.number()}</text>
+    if not knows_far_end(session.year, cable) {
+      <text y="-19">{cable.number()}</text>
+    } else if job_on(cable) is some(job) {
+      <g class="owner" data-person={job.person.name} transform="translate(0 -26) scale(0.4)">
+        <Face person={job.person}/>
+      </g>
+    } else {
+      <text class="dead-end" y="-19">{cable.number()}</text>
+      <line class="core" x1="-15" y1="-11" x2="15" y2="-41"/>
+    }
     <circle class="traffic" class.seen={session.year.last_traffic.has(cable)} cy="5" r="7"/>
   </g>
 }

@@ -1,9 +1,11 @@
 // What the technician can tell about a machine or a cable, in words.
 import ../rules/game { Game }
+import ../rules/knowledge { knows_far_end }
 import ../rules/logbook { Entry }
 import ../rules/wiring
 import ../world/cables { Cable, link_of }
 import ../world/calendar { short_date }
+import ../world/jobs { job_on }
 import ../world/machines { Machine }
 
 pub fn machine_state(log: [Entry], machine: Machine) -> Text {
@@ -30,7 +32,16 @@ pub fn last_use(game: Game, cable: Cable) -> Text {
   "Last used {short_date(day)}."
 }
 
+pub fn purpose(game: Game, cable: Cable) -> Text {
+  if cable.serves is some(machine) { return "Everything on {machine.title} depends on it." }
+  if not knows_far_end(game, cable) { return "You don't know who's on the other end." }
+  job = job_on(cable) else return "It goes to nobody."
+  "{job.person.title} needs it for {job.title}, {job.schedule.in_words()}."
+}
+
 pub fn cable_summary(game: Game, cable: Cable) -> Text {
   if not cable.goes_upstairs() { return last_use(game, cable) }
-  "“{cable.tag}” · {last_use(game, cable)}"
+  if not knows_far_end(game, cable) { return "“{cable.tag}” · {last_use(game, cable)}" }
+  job = job_on(cable) else return "Nobody."
+  "{job.person.title}, for {job.title}."
 }
