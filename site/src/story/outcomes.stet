@@ -1,0 +1,91 @@
+// What the technician did, and what came of it, in words.
+import ../rules/game { Game }
+import ../rules/logbook { Move }
+import ../rules/troubles { Trouble }
+import ../rules/workarounds { Way }
+import ../world/calendar { short_date }
+import ../world/machines { Kind }
+import ../world/people { Person }
+
+pub fn move_in_words(move: Move) -> Text {
+  match move {
+    :disconnect(:machine(machine)) => "Switched off {machine.title}"
+    :disconnect(:cable(cable)) => "Unplugged {cable.title()}"
+    :reconnect(:machine(machine)) => "Switched on {machine.title}"
+    :reconnect(:cable(cable)) => "Plugged {cable.title()} back in"
+    :reroute(cable, machine) => "Rerouted {cable.title()} to {machine.title}"
+    :spare(machine) => "Put the dust sheet over {machine.title}"
+    :uncover => "Took the dust sheet off"
+    :trace(cable) => "Traced {cable.title()}"
+    :visit(person) => "Had tea with {person.title}"
+    :wait => "Waited a week"
+  }
+}
+
+table equipment(kind: Kind) -> Str {
+  :print   => "printer"
+  :records => "terminal"
+  :phone   => "phone line"
+  :clock   => "timer"
+}
+
+pub fn way_in_words(person: Person, way: Way) -> Text {
+  name = person.title
+  match way {
+    :lead(machine) => "{name} has run a lead down the stairs to {machine.title}."
+    :borrow(job) => "{name} shares {job.person.title}'s {equipment(job.cable.kind())}."
+    :by_hand(:edith) => "{name} just asks Miss Marlow, who remembers everything."
+    :by_hand(:joyce) => "Joyce types it all out for {name}, on her mother's Olivetti."
+    :by_hand(:noor) => "Noor does it all for {name} in pen and ink."
+    :by_hand(:kit) => "Kit fetches and carries for {name} by bicycle."
+    :by_hand(:dev) => "Dev gets word through for {name}, by way of some lorry drivers."
+    :by_hand(helper) => "{helper.title} sees to it for {name}, by a pocket watch."
+  }
+}
+
+pub fn friendship_in_words(person: Person, helper: Person) -> Text {
+  name = helper.title
+  match person {
+    :maureen => "Maureen is knitting {name} something long."
+    :finch => "Mr Finch has told {name} his first name."
+    :edith => "Miss Marlow has {name} up for sherry on Fridays."
+    :joyce => "Joyce saves {name} the easy half of the crossword."
+    :ines => "Inês is teaching {name} to swear in Portuguese."
+    :noor => "Noor has named a shade of green after {name}."
+    :colin => "Colin has put {name} on the darts team."
+    :wilf => "Wilf is teaching {name} the Sicilian Defence."
+    :kit => "Kit has made {name} a tape."
+    :dev => "Dev drives {name} home when it rains."
+    :stan => "Stan leaves tomatoes on {name}'s desk in the night."
+    :bea => "Bea gives {name} the corner piece of the crumble."
+  }
+}
+
+pub fn outcome_in_words(game: Game, trouble: Trouble) -> Text {
+  job = trouble.symptom.job
+  ending = trouble.ending else return wait_in_words(game, trouble)
+  date = short_date(ending.day)
+  opening = match ending.outcome {
+    :mended => return "You had it working again on {date}."
+    :helped => "You found another way together, on {date}."
+    :coped => "{job.person.title} gave up on you, and found another way on {date}."
+  }
+
+  made = game.workarounds.first_where(other => other.job == job and other.day == ending.day)
+    else panic("a trouble that wasn't mended ends with a workaround")
+  "{opening} {way_in_words(job.person, made.way)}"
+}
+
+fn wait_in_words(game: Game, trouble: Trouble) -> Text {
+  (name, deadline) = (trouble.symptom.job.person.title, short_date(trouble.deadline()))
+  if game.is_over() { return "It was never put right." }
+  if game.can_run(trouble.symptom.job) {
+    return "It should work now. {name} will try it this week."
+  }
+
+  if trouble.was_left_too_long(game.today) {
+    return "{name} waited until {deadline}, and is doing without."
+  }
+
+  "{name} will wait until {deadline}. Mend it, or go up for tea and look for another way."
+}
