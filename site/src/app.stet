@@ -1,17 +1,51 @@
+// The pretend desktop.
+import extra/panes { Pane, Panes }
+import widgets/tabs
 import widgets/tooltips
 import ./basement/basement { Basement }
+import ./desktop/apps
+import ./desktop/dock { Dock }
+import ./desktop/frame { Frame }
 import ./desktop/taskbar { Taskbar }
 import ./session
+import ./upstairs/help_desk { HelpDesk }
 import ./upstairs/trips { TripReport }
+
+const side_by_side = [
+  Pane { label: "Upstairs", size: 410, least: 320 },
+  Pane { label: "Downstairs", least: 480 },
+]
 
 view Page() {
   <div class="desktop light">
     <main>
       <h1 class="sr-only">"Who Still Uses This"</h1>
-      <div class="windows"><Basement/></div>
+      <Dock/>
+      <div class="windows">
+        if apps.is_narrow {
+          <OpenApp/>
+        } else {
+          <Panes panes={side_by_side}>
+            view pane(index) {
+              if index == 0 { <OpenApp/> } else { <Frame title="Basement"><Basement/></Frame> }
+            }
+          </Panes>
+        }
+      </div>
     </main>
     <Taskbar/>
     if session.trip is some(trip) { <TripReport trip={trip}/> }
     <tooltips.Tooltips/>
   </div>
+}
+
+view OpenApp() {
+  <tabs.Panel id="apps" class="open-app">
+    <Frame key={apps.current.name} title={apps.current.title}>
+      match apps.current {
+        :basement => <Basement/>
+        :help_desk => <HelpDesk/>
+      }
+    </Frame>
+  </tabs.Panel>
 }

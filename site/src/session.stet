@@ -3,13 +3,20 @@ import json { Json }
 import storage
 import ./rules/game { Game, replay }
 import ./rules/logbook { Entry, Move }
+import ./story/mail { Message }
 
-data Saved { moves: List<Move> = [] }
+data Saved { moves: List<Move> = [], opened: List<Text> = [] }
 Saved is Json
 
 live saved = storage.slot("year", Saved {}, on.outside_change: end_trip())
 live moves = @saved.value.moves
 pub live year: Game = replay(@moves)
+pub live inbox: List<Message> = mail.inbox(@year)
+
+// These are the ids of this year's messages that haven't been opened.
+pub live unread: List<Text> = @inbox
+  .filter(message => message.day >= 0 and not @saved.value.opened.has(message.id))
+  .map(message => message.id)
 
 // This is the trip upstairs that's being told in a dialog.
 pub var trip: Entry? = none
@@ -20,4 +27,13 @@ pub fn play(move: Move) {
   if @year.refusal(move) is not none { return }
   if move is :trace(_) | :visit(_) { @trip = Entry { day: @year.today, move } }
   @saved.change(it => it.moves.push(move))
+}
+
+pub fn wait_for_mail() {
+  waits = List.filled(mail.weeks_until_next(@year), Move.wait)
+  @saved.change(it => it.moves.extend(waits))
+}
+
+pub fn mark_read(id: Text) {
+  if @unread.has(id) { @saved.change(it => it.opened.push(id)) }
 }

@@ -10,7 +10,7 @@
   outline: none;
 }
 
-header, .actions, .chain { display: flex; flex-wrap: wrap; gap: 6px 8px; align-items: center }
+header, .actions { display: flex; flex-wrap: wrap; gap: 6px 8px; align-items: center }
 .actions { margin-left: auto }
 h3 { margin: 0; font-size: 18px }
 p, ul, ol, li { margin: 0; padding: 0; list-style: none }
@@ -26,20 +26,6 @@ p, ul, ol, li { margin: 0; padding: 0; list-style: none }
 .hints { grid-template-columns: repeat(auto-fit, minmax(180px, 1fr)); color: var(--faint-ink) }
 .hints b { color: var(--ink) }
 .sockets { grid-template-columns: repeat(auto-fill, minmax(min(100%, 330px), 1fr)); font-size: 13px }
-.chain li + li::before { content: "→"; margin-right: 8px }
-
-.part {
-  display: inline-block;
-  width: auto;
-  padding: 1px 6px;
-  font: bold 13px/17px var(--font-typed);
-  color: var(--ink);
-  background: var(--kind);
-  border: 1px solid var(--ink);
-  border-radius: 2px;
-}
-
-.part.cut { color: var(--alarm); text-decoration: line-through; background: none; border: 1px dashed }
 
 @media (max-width: 999px) {
   .inspector { height: auto; min-height: 230px }

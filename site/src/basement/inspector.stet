@@ -3,13 +3,14 @@ import icons { Icon }
 import widgets/menus
 import ../desktop/move_button { MoveButton }
 import ../rules/knowledge { knows_far_end }
-import ../rules/logbook { Move, Part }
+import ../rules/logbook { Move }
 import ../rules/wiring
 import ../session
 import ../story/far_ends { far_end }
 import ../story/findings
 import ../world/cables { Cable }
 import ../world/machines { Machine }
+import ./parts { Chain, PartButton }
 import ./selection
 
 pub view Inspector() {
@@ -89,11 +90,7 @@ view CableDetails(cable: Cable) {
       />
     </div>
   </header>
-  <ol class="chain" aria-label="What it relies on">
-    for part in wiring.chain(session.year.log, :cable(cable)) key part.title() {
-      <li><PartButton part={part}/></li>
-    }
-  </ol>
+  <Chain log={session.year.log} start={:cable(cable)}/>
   <p class="state">
     <b>{findings.purpose(session.year, cable)}</b>" "
     <span>{findings.last_use(session.year, cable)}</span>
@@ -122,18 +119,4 @@ view RerouteMenu(cable: Cable) {
       </menus.MenuItem>
     }
   </menus.Menu>
-}
-
-// A part's name in its color, which chooses it when pressed. It's struck out while it's
-// disconnected.
-pub view PartButton(part: Part) {
-  <button
-    type="button"
-    class="part plain kind-{part.kind().name}"
-    class.cut={wiring.cut_by(session.year.log, part) is not none}
-    aria-label="Look at {part.title()}"
-    on.click={selection.choose(part)}
-  >
-    {part.title()}
-  </button>
 }

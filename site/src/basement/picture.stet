@@ -21,7 +21,7 @@ pub view Picture() {
     role="group"
     aria-label="Machines and cables"
   >
-    <g on.click={selection.choose(none)}><room.Walls/></g>
+    <g role="presentation" on.click={selection.choose(none)}><room.Walls/></g>
     for drawn in @drawn_cables {
       <Choosable part={:cable(drawn.cable)}><Wire drawn={drawn}/></Choosable>
     }

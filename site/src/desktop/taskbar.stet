@@ -13,6 +13,7 @@ pub view Taskbar() {
       <small>"{session.year.weeks_left().with_noun("week", "weeks")} left"</small>
     </p>
     <div class="time-buttons">
+      <button on.click={session.wait_for_mail()}>"Wait for mail"</button>
       <button class="primary" on.click={session.play(:wait)}>"Next week"</button>
     </div>
   </footer>

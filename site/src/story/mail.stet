@@ -25,7 +25,15 @@ pub fn inbox(game: Game) -> List<Message> {
     if ticket(at, trouble) is some(message) { messages.push(message) }
   }
 
-  messages.sorted_by(message => -message.day)
+  messages.sorted_by(message => message.day).reversed()
+}
+
+// Counts the weeks of waiting until a message comes or the year ends. A silence doesn't stop it.
+pub fn weeks_until_next(take game: Game) -> Size {
+  seen = inbox(game).map(message => message.id)
+  var weeks = 0
+  while inbox(game).all(message => seen.has(message.id)) and game.play(:wait) { weeks += 1 }
+  weeks
 }
 
 fn ticket(at: Size, trouble: Trouble) -> Message? {

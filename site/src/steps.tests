@@ -1,0 +1,13 @@
+// Steps that the page tests share.
+import test_tabs { BrowserTab, css }
+
+pub fn switch_off(tab: BrowserTab, machine: Str) {
+  tab.press_in(machine, "enter")
+  tab.click("Switch off")
+}
+
+pub fn pass_weeks(tab: BrowserTab, count: Int) {
+  for _ in 0..count { tab.click("Next week") }
+}
+
+pub fn open_app(tab: BrowserTab, title: Str) { tab.click(css(".dock .name", text: title)) }

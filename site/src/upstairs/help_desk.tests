@@ -1,0 +1,46 @@
+import test_tabs { css, open_tab }
+import ../steps { pass_weeks, switch_off }
+
+with test_tabs
+
+test "a complaint comes months late, and traces to the entry that caused it" {
+  tab = open_tab("/")
+  switch_off(tab, "TELEX")
+  pass_weeks(tab, 1)
+  switch_off(tab, "DOMESDAY")
+  tab.click("Wait for mail")
+  expect tab.texts(css(".letter h3")) == ["Progress"] and tab.is_visible("Mon 29 Mar")
+
+  tab.click("Wait for mail")
+  expect tab.texts(css(".letter h3")) == ["It worked last April"]
+  expect tab.is_visible("Maureen, Wages · Tue 13 Apr")
+  tab.click("Trace it to your log")
+  expect tab.texts(css(".entry")) == ["No. 2, Mon 11 Jan, 92 days before: Switched off DOMESDAY"]
+}
+
+test "a mended ticket is closed with thanks, and still shows the chain as it was" {
+  tab = open_tab("/")
+  switch_off(tab, "DOT")
+  pass_weeks(tab, 1)
+  expect tab.texts(css(".inbox .badge")) == ["Open"]
+  tab.click("Trace it to your log")
+  tab.click(css(".causes .part", text: "Cable 3"))
+  tab.click("Reroute")
+  tab.click("To CAXTON")
+
+  expect tab.texts(css(".reply")) == ["Later: Gerald's back! I knew he'd come round."]
+  expect tab.count(css(".inbox .badge")) == 0
+  tab.click("Trace it to your log")
+  expect tab.texts(css(".causes .part")) == ["Cable 3", "DOT"]
+  expect tab.texts(css(".causes .cut")) == ["DOT"]
+}
+
+test "tickets stay unread until they're opened, even after a reload" {
+  tab = open_tab("/")
+  switch_off(tab, "BIG BEN")
+  pass_weeks(tab, 1)
+  expect tab.texts(css(".unread .sender")) == ["Inês", "Colin"]
+  tab.click(css(".subject", text: "Nobody has had lunch"))
+  tab.reload()
+  expect tab.texts(css(".unread .sender")) == ["Inês"] and tab.texts(css(".count")) == ["1 unread"]
+}
