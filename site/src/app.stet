@@ -9,6 +9,7 @@ import ./desktop/frame { Frame }
 import ./desktop/taskbar { Taskbar }
 import ./session
 import ./upstairs/help_desk { HelpDesk }
+import ./upstairs/noticeboard { Noticeboard }
 import ./upstairs/trips { TripReport }
 
 const side_by_side = [
@@ -45,6 +46,7 @@ view OpenApp() {
       match apps.current {
         :basement => <Basement/>
         :help_desk => <HelpDesk/>
+        :noticeboard => <Noticeboard/>
       }
     </Frame>
   </tabs.Panel>

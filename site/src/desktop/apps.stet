@@ -3,6 +3,7 @@
 pub table App | title: Str {
   basement    | "Basement"
   help_desk   | "Help desk"
+  noticeboard | "Noticeboard"
 }
 
 // The style sheets change their layout at the same width.

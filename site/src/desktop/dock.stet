@@ -29,5 +29,6 @@ view AppIcon(app: App) {
   match app {
     :basement => <Icon name={icons.cable}/>
     :help_desk => <Icon name={icons.inbox}/>
+    :noticeboard => <Icon name={icons.pin}/>
   }
 }
