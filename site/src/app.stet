@@ -10,6 +10,7 @@ import ./desktop/taskbar { Taskbar }
 import ./session
 import ./upstairs/help_desk { HelpDesk }
 import ./upstairs/noticeboard { Noticeboard }
+import ./upstairs/staff { Staff }
 import ./upstairs/trips { TripReport }
 
 const side_by_side = [
@@ -47,6 +48,7 @@ view OpenApp() {
         :basement => <Basement/>
         :help_desk => <HelpDesk/>
         :noticeboard => <Noticeboard/>
+        :staff => <Staff/>
       }
     </Frame>
   </tabs.Panel>

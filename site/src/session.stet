@@ -2,7 +2,7 @@
 import json { Json }
 import storage
 import ./rules/game { Game, replay }
-import ./rules/logbook { Entry, Move }
+import ./rules/logbook { Move }
 import ./story/mail { Message }
 
 data Saved { moves: List<Move> = [], opened: List<Text> = [] }
@@ -18,14 +18,16 @@ pub live unread: List<Text> = @inbox
   .filter(message => message.day >= 0 and not @saved.value.opened.has(message.id))
   .map(message => message.id)
 
+pub data Trip { move: Move, before: Game }
+
 // This is the trip upstairs that's being told in a dialog.
-pub var trip: Entry? = none
+pub var trip: Trip? = none
 
 pub fn end_trip() { @trip = none }
 
 pub fn play(move: Move) {
   if @year.refusal(move) is not none { return }
-  if move is :trace(_) | :visit(_) { @trip = Entry { day: @year.today, move } }
+  if move is :trace(_) | :visit(_) { @trip = Trip { move, before: @year } }
   @saved.change(it => it.moves.push(move))
 }
 

@@ -11,3 +11,13 @@ pub fn pass_weeks(tab: BrowserTab, count: Int) {
 }
 
 pub fn open_app(tab: BrowserTab, title: Str) { tab.click(css(".dock .name", text: title)) }
+
+// Returns what the technician finds out.
+pub fn have_tea(tab: BrowserTab, name: Str) -> List<Text> {
+  open_app(tab, "Staff")
+  tab.press_in(name, "enter")
+  tab.click("Go up for tea (1 week)")
+  findings = tab.texts(css(".finding"))
+  tab.click("Back downstairs")
+  findings
+}

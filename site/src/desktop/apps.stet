@@ -4,6 +4,7 @@ pub table App | title: Str {
   basement    | "Basement"
   help_desk   | "Help desk"
   noticeboard | "Noticeboard"
+  staff       | "Staff"
 }
 
 // The style sheets change their layout at the same width.

@@ -30,6 +30,7 @@
 .tile-basement { background: #b9bacb }
 .tile-help_desk { background: #f2c66d }
 .tile-noticeboard { background: #f2a9a0 }
+.tile-staff { background: #a5d9b0 }
 
 .name { padding: 0 4px; font-size: 12px; color: #fff; border-radius: 2px }
 :global([aria-selected="true"]) .name { color: var(--ink); background: var(--paper) }

@@ -30,5 +30,6 @@ view AppIcon(app: App) {
     :basement => <Icon name={icons.cable}/>
     :help_desk => <Icon name={icons.inbox}/>
     :noticeboard => <Icon name={icons.pin}/>
+    :staff => <Icon name={icons.coffee}/>
   }
 }

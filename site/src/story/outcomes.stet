@@ -2,7 +2,7 @@
 import ../rules/game { Game }
 import ../rules/logbook { Move }
 import ../rules/troubles { Trouble }
-import ../rules/workarounds { Way }
+import ../rules/workarounds { Way, are_friends }
 import ../world/calendar { short_date }
 import ../world/machines { Kind }
 import ../world/people { Person }
@@ -43,7 +43,19 @@ pub fn way_in_words(person: Person, way: Way) -> Text {
   }
 }
 
-pub fn friendship_in_words(person: Person, helper: Person) -> Text {
+// Describes each friendship once, in the order in which they began.
+pub fn friendships(game: Game) -> List<Text> {
+  var lines = List<Text>()
+  for at, made in game.workarounds {
+    helper = made.way.helper() else continue
+    if are_friends(game.workarounds[..at], made.job.person, helper) { continue }
+    lines.push(friendship_in_words(made.job.person, helper))
+  }
+
+  lines
+}
+
+fn friendship_in_words(person: Person, helper: Person) -> Text {
   name = helper.title
   match person {
     :maureen => "Maureen is knitting {name} something long."

@@ -4,6 +4,7 @@ import ../session
 import ../story/mail { Message }
 import ../world/calendar { short_date }
 import ./portraits { Portrait }
+import ./staff { TeaButton }
 import ./trouble_report { TroubleReport }
 
 pub view HelpDesk() {
@@ -60,7 +61,10 @@ view Letter(message: Message) {
     </header>
     <p class="body">{message.body}</p>
     if message.reply is some(reply) { <p class="body reply"><b>"Later: "</b>{reply}</p> }
-    if message.trouble is some(trouble) { <TroubleReport trouble={trouble}/> }
+    if message.trouble is some(trouble) {
+      <TroubleReport trouble={trouble}/>
+      if trouble.ending is none { <TeaButton person={trouble.symptom.job.person}/> }
+    }
     if message.day < 0 { <p class="muted">"Closed by Len, before your time."</p> }
   </article>
 }

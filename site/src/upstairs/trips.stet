@@ -1,20 +1,24 @@
 // The dialog that tells what came of a trip upstairs.
 import widgets/dialog
 import ../desktop/frame { Frame }
-import ../rules/logbook { Entry }
+import ../rules/game { Game }
+import ../rules/knowledge { has_visited }
 import ../session
 import ../story/far_ends { far_end }
 import ../story/findings
+import ../story/tea
 import ../world/cables { Cable }
 import ../world/jobs { job_on }
+import ../world/people { Person }
 import ./portraits { Portrait }
 
-pub view TripReport(trip: Entry) {
+pub view TripReport(trip: session.Trip) {
   // A click outside doesn't close this, or the second half of a double click would.
   <dialog.AlertDialog class="bare" aria-label="A trip upstairs" on.close={session.end_trip()}>
     <Frame title="A trip upstairs">
       <div class="trip">
         if trip.move is :trace(cable) { <FarEnd cable={cable}/> }
+        if trip.move is :visit(person) { <Tea person={person} before={trip.before}/> }
         <button class="primary" on.click={session.end_trip()}>"Back downstairs"</button>
       </div>
     </Frame>
@@ -26,6 +30,19 @@ view FarEnd(cable: Cable) {
   <h3>"You follow cable {cable.number()}"</h3>
   <p class="tale">{far_end(cable)}</p>
   <p class="finding">{findings.purpose(session.year, cable)}</p>
+}
+
+view Tea(person: Person, before: Game) {
+  <Portrait person={person} size={104}/>
+  <h3>"Tea with {person.title}"</h3>
+  <p class="tale">
+    if has_visited(before, person) {
+      "{person.title} remembers how you take it."
+    } else {
+      "“{tea.small_talk(person)}”"
+    }
+  </p>
+  for i, line in tea.news(before, session.year, person) key i { <p class="finding">{line}</p> }
 }
 
 view Cobweb() {

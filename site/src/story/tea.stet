@@ -1,0 +1,54 @@
+// What's said over tea.
+import ../rules/game { Game }
+import ../rules/knowledge { has_heard, knows_far_end }
+import ../world/jobs { Job, jobs_of }
+import ../world/people { Person }
+import ./outcomes { way_in_words }
+
+pub table small_talk(person: Person) -> Str {
+  :maureen => "Twenty-six years, and never a brown envelope late. People have standing orders, you see. And once a year I write to the Queen, in a manner of speaking."
+  :finch   => "Switch off what you like, it won't affect me. I have a ledger. It is on a sort of television these days, but it's a ledger."
+  :edith   => "There were four Daughters, you know. Now there's me, and Winifred's tree on the roof, and a Christmas list that gets shorter."
+  :joyce   => "I just have a head for birthdays. Well, Len did set up a little something, in 1988. But that was only temporary."
+  :ines    => "I came for one year, to learn the English for umbrella. Tuesdays are best. Lisbon always adds a line about the weather."
+  :noor    => "Eight panels, and they've all got to meet. I'm up here on my own for the north light. You're my first visitor since the window cleaner."
+  :colin   => "Hooter goes, they start. Hooter goes, they stop. Once a year we count everything. I honestly don't know what I'm for."
+  :wilf    => "Guaranteed for life, it says, and it doesn't say whose. Don't mind the curtain. That's only a test line."
+  :kit     => "I'm only the post. Is it hard, what you do? Did you need exams? I'm asking for a mate."
+  :dev     => "This is Gerald. He does the labels. We've been through a lot together, and I wouldn't want him to hear about your project."
+  :stan    => "Don't get many callers at this hour. I pin up the weather before I go home, so they know somebody's been here."
+  :bea     => "Sit down, you're thin. I've nothing to do with computers. The ovens come on, and the menu comes out of that box on the fridge."
+}
+
+// What someone finally says about a quiet job that stopped.
+table confession(job: Job) -> Str {
+  :forecast     => "The weather stopped coming. I thought it had been decided, so I didn't like to ask."
+  :menu         => "My menu box went quiet. It's hardly an emergency. People just look so lost at the hatch."
+  :chess        => "Arthur missed his move. First time in six years. I didn't dare ring the house."
+  :birthdays    => "My list didn't come up. I couldn't tell anyone, because nobody knows there's a list."
+  :night_school => "The line was dead on entry day. I thought it was probably a sign."
+  :lemon_tree   => "The little heater didn't come on. I took up a hot-water bottle, but it's a great many stairs."
+  else          => "It stopped working."
+}
+
+// Tells what came of a visit, given the game just before it and just after.
+pub fn news(before: Game, after: Game, person: Person) -> List<Text> {
+  var lines = List<Text>()
+  for job in jobs_of(person) {
+    owns_up = before.troubles.any(
+      trouble => trouble.symptom.job == job and not has_heard(before, trouble.symptom)
+    )
+    if owns_up { lines.push("“{confession(job)}”") }
+
+    made = after.workarounds.first_where(other => other.job == job and other.day == before.today)
+    if made is some(workaround) {
+      lines.push("You find another way for {job.title}. {way_in_words(person, workaround.way)}")
+    } else if (owns_up or knows_far_end(before, job.cable)) and not before.can_run(job) {
+      lines.push("{person.title} knows no other way to manage {job.title}. You promise to mend it.")
+    } else {
+      lines.push("{person.title} counts on {job.title}, {job.schedule.in_words()}.")
+    }
+  }
+
+  lines
+}

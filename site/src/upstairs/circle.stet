@@ -1,0 +1,49 @@
+// The staff in a ring, with a line between each two who are known to know each other.
+import ../rules/knowledge { has_met, has_visited }
+import ../rules/workarounds { are_friends }
+import ../session
+import ../world/people { Person, are_acquainted }
+import ./portraits { Face }
+
+fn place_of(person: Person) -> Text {
+  angle = F64(360 * Int(person) / Person.all.size).to_radians()
+  "{(165.0 * angle.sin()).to_fixed(0)} {(-138.0 * angle.cos()).to_fixed(0)}"
+}
+
+pub view Circle(edit chosen: Person?) {
+  <svg class="circle" viewBox="-210 -172 420 360" role="group" aria-label="Who knows whom">
+    for person in Person.all {
+      for other in Person.all[..Int(person)] { <Tie from={other} to={person}/> }
+    }
+    for person in Person.all {
+      <g
+        class="colleague"
+        class.met={has_met(session.year, person)}
+        transform="translate({place_of(person)})"
+        role="button"
+        tabindex="0"
+        aria-label={person.title}
+        aria-pressed={@chosen == person}
+        on.click={@chosen = person}
+        on.keydown.enter={@chosen = person}
+        on.keydown.space.prevent={@chosen = person}
+      >
+        <circle class="ring" r="26"/>
+        <g class="face" transform="scale(0.47)"><Face person={person}/></g>
+        <text y="39">{person.title}</text>
+      </g>
+    }
+  </svg>
+}
+
+// Anyone can see a friendship, but you only hear of an acquaintance over tea.
+view Tie(from: Person, to: Person) {
+  curve = "M {place_of(from)} Q 0 0 {place_of(to)}"
+  was_told = has_visited(session.year, from) or has_visited(session.year, to)
+
+  if are_friends(session.year.workarounds, from, to) {
+    <path class="friendship" data-between="{from.name} {to.name}" d={curve}/>
+  } else if was_told and are_acquainted(from, to) {
+    <path class="acquaintance" d={curve}/>
+  }
+}

@@ -1,0 +1,54 @@
+import test_tabs { css, open_tab }
+import ../steps { have_tea, open_app, pass_weeks, switch_off }
+
+with test_tabs
+
+test "tea tells what someone needs and whom they know, but not their cables" {
+  tab = open_tab("/")
+  expect have_tea(tab, "Colin") == [
+    "Colin counts on the factory hooter, every working day.",
+    "Colin counts on the stocktake, once a year, in September.",
+  ]
+  expect tab.texts(css(".contacts")) == ["Could turn to: Noor, Wilf, Dev, MAGPIE, TOCK"]
+  expect tab.texts(css(".met")) == ["Colin"] and tab.count(css(".acquaintance")) == 3
+  expect tab.count(css(".needs .part")) == 0 and tab.is_visible("51 weeks left")
+}
+
+test "a silence comes out over tea, and ends in a friendship" {
+  tab = open_tab("/")
+  switch_off(tab, "GOSSIP")
+  pass_weeks(tab, 1)
+  open_app(tab, "Staff")
+  tab.press_in("Wilf", "enter")
+  expect tab.is_visible("You have no idea what Wilf relies on.")
+
+  expect have_tea(tab, "Wilf")[..2] == [
+    "“Arthur missed his move. First time in six years. I didn't dare ring the house.”",
+    "You find another way for the chess game. Kit fetches and carries for Wilf by bicycle.",
+  ]
+  expect tab.attribute(css(".friendship"), "data-between") == "wilf kit"
+  expect tab.texts(css(".friendships li")) == ["Wilf is teaching Kit the Sicilian Defence."]
+  expect tab.texts(css(".needs .part")) == ["Cable 14"]
+  tab.click("Trace it to your log")
+  expect tab.texts(css(".entry")) == ["No. 1, Mon 4 Jan, 3 days before: Switched off GOSSIP"]
+}
+
+test "someone with nobody to turn to stays cut off until it's mended" {
+  tab = open_tab("/")
+  switch_off(tab, "PIGEON")
+  pass_weeks(tab, 1)
+  expect have_tea(tab, "Stan")[1]
+    == "Stan knows no other way to manage the rain forecast. You promise to mend it."
+  expect tab.is_visible("Cut off")
+  tab.click("Switch on")
+  expect not tab.is_visible("Cut off")
+}
+
+test "a double click is one tea" {
+  tab = open_tab("/")
+  open_app(tab, "Staff")
+  tab.press_in("Bea", "enter")
+  tab.double_click("Go up for tea (1 week)")
+  tab.click("Back downstairs")
+  expect tab.is_visible("51 weeks left")
+}
