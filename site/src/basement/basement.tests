@@ -1,4 +1,5 @@
 import test_tabs { css, open_tab }
+import ../steps { pass_weeks, switch_off }
 
 with test_tabs
 
@@ -63,4 +64,18 @@ test "sparing a second machine moves the dust sheet" {
 
   expect tab.texts(css(".unit:has(.dust-sheet)")) == ["TOCK"]
   expect tab.is_visible("1 of 8 retired") and tab.is_disabled("Switch off")
+}
+
+test "workarounds show in the basement as new dependencies" {
+  tab = open_tab("/")
+  switch_off(tab, "DOT")
+  pass_weeks(tab, 2)
+  expect tab.count(css(".lead")) == 0
+  tab.press_in("Cable 10", "enter")
+  tab.click("Trace upstairs (2 weeks)")
+  expect tab.has_text(css(".finding"), "Bea has come to rely on it too.")
+  tab.click("Back downstairs")
+  expect tab.attribute(css(".lead"), "aria-label") == "Dev's lead to BERTHA"
+  tab.press_in("BERTHA", "enter")
+  expect tab.is_visible("Dev's own lead is taped to the side.")
 }

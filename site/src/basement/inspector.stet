@@ -64,6 +64,9 @@ view MachineDetails(machine: Machine) {
     for cable in wiring.plugged_into(@log, machine) {
       <li><PartButton part={:cable(cable)}/>" {findings.cable_summary(session.year, cable)}"</li>
     }
+    for job in findings.jobs_done_by(session.year, :lead(machine)) {
+      <li>"{job.person.title}'s own lead is taped to the side."</li>
+    }
     if @free > 0 {
       <li class="muted">{@free.with_noun("free socket", "free sockets")}</li>
     }

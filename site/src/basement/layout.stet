@@ -114,6 +114,18 @@ fn link_path(owner: Machine, plug: Point) -> Text {
   "M {x} {top.y} C {x} {peak} {plug.x} {peak} {plug.x} {plug.y}"
 }
 
+// A lead that someone has run down the stairs is taped to the machine's right side.
+pub fn lead_end(machine: Machine) -> Point {
+  top = top_of(machine)
+  Point { x: top.x + width_of(machine) / 2, y: top.y + height_of(machine) - 22 }
+}
+
+pub fn lead_path(machine: Machine) -> Text {
+  end = lead_end(machine)
+  if is_on_shelf(machine) { return "M 1215 500 C 1120 380 {end.x} 520 {end.x} {end.y}" }
+  "M 1215 560 Q 1200 690 {end.x + 50} 690 Q {end.x} 690 {end.x} {end.y}"
+}
+
 // Gives a curve that leaves one point and reaches the other going straight down.
 fn hang(from: Point, to: Point) -> Text {
   slack = (to.y - from.y) * 2 / 3

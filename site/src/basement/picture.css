@@ -21,6 +21,10 @@ text { font: bold 18px var(--font-typed); text-anchor: middle }
 .off .nameplate rect { fill: #2c2d38 }
 .off .nameplate text { fill: #a3a3b0; text-decoration: line-through }
 
+.lead { pointer-events: none }
+.lead > path { fill: none; stroke: #fff; stroke-width: 3.5 }
+.lead > .stripes { stroke: #ef5a2c; stroke-dasharray: 9 }
+
 .choosable { cursor: pointer; outline: none; transition: opacity 0.25s }
 .dimmed { opacity: 0.5 }
 .dimmed .core { stroke-opacity: 0.45 }

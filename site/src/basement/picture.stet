@@ -5,7 +5,7 @@ import ../rules/wiring
 import ../session
 import ../upstairs/portraits { Face }
 import ../world/cables { Cable }
-import ../world/jobs { job_on }
+import ../world/jobs { Job, job_on }
 import ../world/machines { Machine }
 import ./cabinets { Cabinet, DustSheet }
 import ./layout { DrawnCable }
@@ -28,6 +28,9 @@ pub view Picture() {
     <room.Shelf/>
     for machine in Machine.all {
       <Choosable part={:machine(machine)}><Unit machine={machine}/></Choosable>
+    }
+    for job in Job.all {
+      if session.year.way_for(job) is some(:lead(machine)) { <Lead job={job} machine={machine}/> }
     }
   </svg>
 }
@@ -104,6 +107,17 @@ view Unit(machine: Machine) {
     <g class="nameplate" transform="translate(0 {layout.height_of(machine) + 2})">
       <rect x="-49" width="98" height="22" rx="2"/>
       <text y="17">{machine.title}</text>
+    </g>
+  </g>
+}
+
+view Lead(job: Job, machine: Machine) {
+  <g class="lead" role="img" aria-label="{job.person.title}'s lead to {machine.title}">
+    <path d={layout.lead_path(machine)}/>
+    <path class="stripes" d={layout.lead_path(machine)}/>
+    <g transform="{layout.lead_end(machine).translation()} scale(0.34)">
+      <circle r="58" fill="#fff"/>
+      <Face person={job.person}/>
     </g>
   </g>
 }

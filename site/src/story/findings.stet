@@ -3,9 +3,10 @@ import ../rules/game { Game }
 import ../rules/knowledge { knows_far_end }
 import ../rules/logbook { Entry }
 import ../rules/wiring
+import ../rules/workarounds { Way }
 import ../world/cables { Cable, link_of }
 import ../world/calendar { short_date }
-import ../world/jobs { job_on }
+import ../world/jobs { Job, job_on }
 import ../world/machines { Machine }
 
 pub fn machine_state(log: [Entry], machine: Machine) -> Text {
@@ -36,7 +37,16 @@ pub fn purpose(game: Game, cable: Cable) -> Text {
   if cable.serves is some(machine) { return "Everything on {machine.title} depends on it." }
   if not knows_far_end(game, cable) { return "You don't know who's on the other end." }
   job = job_on(cable) else return "It goes to nobody."
-  "{job.person.title} needs it for {job.title}, {job.schedule.in_words()}."
+  var text = "{job.person.title} needs it for {job.title}, {job.schedule.in_words()}."
+  for other in jobs_done_by(game, :borrow(job)) {
+    text.add(" {other.person.title} has come to rely on it too.")
+  }
+
+  text
+}
+
+pub fn jobs_done_by(game: Game, way: Way) -> List<Job> {
+  Job.all.filter(job => game.way_for(job) == way)
 }
 
 pub fn cable_summary(game: Game, cable: Cable) -> Text {
