@@ -6,6 +6,7 @@ import ./basement/basement { Basement }
 import ./desktop/apps
 import ./desktop/dock { Dock }
 import ./desktop/frame { Frame }
+import ./desktop/log_window { LogWindow }
 import ./desktop/taskbar { Taskbar }
 import ./session
 import ./upstairs/help_desk { HelpDesk }
@@ -49,6 +50,7 @@ view OpenApp() {
         :help_desk => <HelpDesk/>
         :noticeboard => <Noticeboard/>
         :staff => <Staff/>
+        :log => <LogWindow/>
       }
     </Frame>
   </tabs.Panel>

@@ -5,6 +5,7 @@ pub table App | title: Str {
   help_desk   | "Help desk"
   noticeboard | "Noticeboard"
   staff       | "Staff"
+  log         | "Your log"
 }
 
 // The style sheets change their layout at the same width.

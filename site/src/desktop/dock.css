@@ -31,6 +31,7 @@
 .tile-help_desk { background: #f2c66d }
 .tile-noticeboard { background: #f2a9a0 }
 .tile-staff { background: #a5d9b0 }
+.tile-log { background: #a9cdf0 }
 
 .name { padding: 0 4px; font-size: 12px; color: #fff; border-radius: 2px }
 :global([aria-selected="true"]) .name { color: var(--ink); background: var(--paper) }

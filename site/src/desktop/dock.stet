@@ -31,5 +31,6 @@ view AppIcon(app: App) {
     :help_desk => <Icon name={icons.inbox}/>
     :noticeboard => <Icon name={icons.pin}/>
     :staff => <Icon name={icons.coffee}/>
+    :log => <Icon name={icons.notebook_pen}/>
   }
 }
