@@ -1,5 +1,7 @@
 // Steps that the page tests share.
-import test_tabs { BrowserTab, css }
+import json
+import test_tabs { BrowserTab, css, open_tab }
+import ./rules/logbook { Move }
 
 pub fn switch_off(tab: BrowserTab, machine: Str) {
   tab.press_in(machine, "enter")
@@ -20,4 +22,12 @@ pub fn have_tea(tab: BrowserTab, name: Str) -> List<Text> {
   findings = tab.texts(css(".finding"))
   tab.click("Back downstairs")
   findings
+}
+
+// Opens the page on a saved game.
+pub fn resume(moves: List<Move>) -> BrowserTab {
+  tab = open_tab("/")
+  tab.store(:local, "year", "\{\"moves\":{json.encode(moves)}}")
+  tab.reload()
+  tab
 }

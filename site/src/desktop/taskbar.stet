@@ -1,8 +1,10 @@
 // The bar along the bottom, which has the quota, the calendar and the buttons that pass time.
 import ../rules/wiring
 import ../session
+import ../upstairs/card { FarewellCard }
 import ../world/calendar { Month, last_day, month_of, short_date, weeks_in_year }
 import ../world/machines { quota }
+import ./apps
 
 pub view Taskbar() {
   <footer class="taskbar">
@@ -13,10 +15,32 @@ pub view Taskbar() {
       <small>"{session.year.weeks_left().with_noun("week", "weeks")} left"</small>
     </p>
     <div class="time-buttons">
-      <button on.click={session.wait_for_mail()}>"Wait for mail"</button>
-      <button class="primary" on.click={session.play(:wait)}>"Next week"</button>
+      if session.year.is_over() { <Ending/> } else { <Waiting/> }
     </div>
   </footer>
+}
+
+view Waiting() {
+  fn wait_for_mail() {
+    session.wait_for_mail()
+    apps.open(:help_desk)
+  }
+
+  <button on.click={wait_for_mail()}>"Wait for mail"</button>
+  <button class="primary" on.click={session.play(:wait)}>"Next week"</button>
+}
+
+// The card opens by itself, once the report of any last trip has been read.
+view Ending() {
+  var is_card_open = true
+
+  fn close_card() {
+    @is_card_open = false
+    apps.open(:log)
+  }
+
+  <button class="primary" on.click={@is_card_open = true}>"Your card"</button>
+  if @is_card_open and session.trip is none { <FarewellCard on.close={close_card()}/> }
 }
 
 view Quota() {

@@ -1,0 +1,51 @@
+import test_tabs { BrowserTab, css, open_tab }
+import ../rules/logbook { Move }
+import ../rules/playing { careful_plan, off, weeks }
+import ../steps { have_tea, resume }
+
+with test_tabs
+
+fn written_by(tab: BrowserTab, signer: Str) -> List<Text> {
+  tab.texts(css("[data-signer={signer}] > *"))
+}
+
+test "a year of waiting ends in a polite card" {
+  tab = open_tab("/")
+  for _ in 0..5 { tab.click("Wait for mail") }
+  expect tab.is_visible("You noticed 0 of 12 people in time.") and tab.count(css(".wet")) == 12
+  expect tab.has_text(css(".signatures .director"), "with a skip")
+}
+
+test "the card tells apart who was noticed, who was let down and who has yet to find out" {
+  tab = resume(
+    [off(:pigeon), off(:gossip), off(:caxton), Move.visit(:colin)]
+      + weeks(20)
+      + [off(:domesday)]
+      + weeks(31)
+  )
+  expect tab.texts(css(".totals li")) == ["4 machines off", "1 complaint", "3 silences"]
+  expect tab.attribute(css(".dry"), "data-person") == "colin"
+  expect written_by(tab, "colin")[1..] == ["Colin", "Noticed in time"]
+  expect written_by(tab, "stan")
+    == ["Stan passed it on without signing.", "Let down over the rain forecast"]
+  expect written_by(tab, "maureen") == [
+    "All the best! I'll think of you in April, when it's time for the tax forms.",
+    "Maureen",
+    "Finds out on Tue 11 Apr 2000",
+  ]
+
+  tab.click("See what you missed")
+  expect tab.is_visible("Mon 4 Jan: Stan quietly lost the rain forecast.")
+  expect tab.count(css(".owner")) == 18 and tab.count(css(".dead-end")) == 6
+  tab.press_in("PIGEON", "enter")
+  expect tab.is_disabled("Switch on")
+  tab.click("Your card")
+  expect tab.is_visible("You noticed 1 of 12 people in time.")
+}
+
+test "tea in the last week is told before the card opens, and counts" {
+  tab = resume(careful_plan() + weeks(37))
+  expect have_tea(tab, "Stan").size == 1
+  expect tab.is_visible("You noticed 1 of 12 people in time.")
+  expect tab.has_text(css(".signatures .director"), "Eight, on paper.")
+}
