@@ -1,5 +1,6 @@
 // The pretend desktop.
 import extra/panes { Pane, Panes }
+import widgets/dialog
 import widgets/tabs
 import widgets/tooltips
 import ./basement/basement { Basement }
@@ -38,6 +39,7 @@ view Page() {
     </main>
     <Taskbar/>
     if session.trip is some(trip) { <TripReport trip={trip}/> }
+    <dialog.ConfirmDialog/>
     <tooltips.Tooltips/>
   </div>
 }

@@ -39,3 +39,5 @@ pub fn wait_for_mail() {
 pub fn mark_read(id: Text) {
   if @unread.has(id) { @saved.change(it => it.opened.push(id)) }
 }
+
+pub fn start_again() { @saved.set(Saved {}) }

@@ -3,6 +3,12 @@ import json
 import test_tabs { BrowserTab, css, open_tab }
 import ./rules/logbook { Move }
 
+pub fn clock_in() -> BrowserTab {
+  tab = open_tab("/")
+  tab.click("Clock in")
+  tab
+}
+
 pub fn switch_off(tab: BrowserTab, machine: Str) {
   tab.press_in(machine, "enter")
   tab.click("Switch off")

@@ -1,16 +1,16 @@
-import test_tabs { css, open_tab }
-import ../steps { pass_weeks, switch_off }
+import test_tabs { css }
+import ../steps { clock_in, pass_weeks, switch_off }
 
 with test_tabs
 
 test "the basement starts with everything running and plugged in" {
-  tab = open_tab("/")
+  tab = clock_in()
   expect tab.count(css(".unit")) == 16 and tab.count(css(".unit.off")) == 0
   expect tab.count(css(".wire")) == 32 and tab.count(css(".wire.loose")) == 0
 }
 
 test "switching a machine off counts toward the quota, and outlasts a reload" {
-  tab = open_tab("/")
+  tab = clock_in()
   tab.click("BIG BEN")
   tab.click("Switch off")
   tab.reload()
@@ -23,7 +23,7 @@ test "switching a machine off counts toward the quota, and outlasts a reload" {
 }
 
 test "choosing a machine lights what it needs and what needs it" {
-  tab = open_tab("/")
+  tab = clock_in()
   tab.press_in("CAXTON", "enter")
   expect tab.texts(css(".choosable:not(.dimmed) text")) == ["10", "CAXTON", "CUCKOO", "MAGPIE"]
   expect tab.texts(css(".sockets li"))
@@ -31,7 +31,7 @@ test "choosing a machine lights what it needs and what needs it" {
 }
 
 test "after a week, lamps are lit for the daily and weekly jobs, and the first Tuesday's" {
-  tab = open_tab("/")
+  tab = clock_in()
   tab.click("Next week")
   expect tab.texts(css(".cable-badge:has(.seen)"))
     == ["1", "2", "3", "6", "13", "14", "15", "19", "24"]
@@ -40,7 +40,7 @@ test "after a week, lamps are lit for the daily and weekly jobs, and the first T
 }
 
 test "rerouting takes two weeks, and the socket that it fills can't be had back" {
-  tab = open_tab("/")
+  tab = clock_in()
   tab.press_in("Cable 16", "enter")
   tab.click("Unplug")
   tab.press_in("Cable 3", "enter")
@@ -56,7 +56,7 @@ test "rerouting takes two weeks, and the socket that it fills can't be had back"
 }
 
 test "sparing a second machine moves the dust sheet" {
-  tab = open_tab("/")
+  tab = clock_in()
   for name in ["DOT", "TOCK"] {
     tab.click(name)
     tab.click("Quietly spare")
@@ -67,7 +67,7 @@ test "sparing a second machine moves the dust sheet" {
 }
 
 test "workarounds show in the basement as new dependencies" {
-  tab = open_tab("/")
+  tab = clock_in()
   switch_off(tab, "DOT")
   pass_weeks(tab, 2)
   expect tab.count(css(".lead")) == 0

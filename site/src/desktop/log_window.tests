@@ -1,10 +1,10 @@
-import test_tabs { becomes_true, css, open_tab }
-import ../steps { have_tea, open_app, pass_weeks, switch_off }
+import test_tabs { becomes_true, css }
+import ../steps { clock_in, have_tea, open_app, pass_weeks, switch_off }
 
 with test_tabs
 
 test "the log dates each entry, and keeps a silence to itself until it's heard" {
-  tab = open_tab("/")
+  tab = clock_in()
   open_app(tab, "Your log")
   expect tab.is_visible("You haven't touched anything yet.")
   switch_off(tab, "PIGEON")

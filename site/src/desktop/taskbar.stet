@@ -5,9 +5,11 @@ import ../upstairs/card { FarewellCard }
 import ../world/calendar { Month, last_day, month_of, short_date, weeks_in_year }
 import ../world/machines { quota }
 import ./apps
+import ./start_menu { StartMenu }
 
 pub view Taskbar() {
   <footer class="taskbar">
+    <StartMenu/>
     <Quota/>
     <YearStrip/>
     <p class="today" role="status">
@@ -39,6 +41,7 @@ view Ending() {
     apps.open(:log)
   }
 
+  <button on.click={start_menu.start_again()}>"Play again"</button>
   <button class="primary" on.click={@is_card_open = true}>"Your card"</button>
   if @is_card_open and session.trip is none { <FarewellCard on.close={close_card()}/> }
 }

@@ -1,7 +1,7 @@
-import test_tabs { BrowserTab, css, open_tab }
+import test_tabs { BrowserTab, css }
 import ../rules/logbook { Move }
 import ../rules/playing { careful_plan, off, weeks }
-import ../steps { have_tea, resume }
+import ../steps { clock_in, have_tea, resume }
 
 with test_tabs
 
@@ -10,7 +10,7 @@ fn written_by(tab: BrowserTab, signer: Str) -> List<Text> {
 }
 
 test "a year of waiting ends in a polite card" {
-  tab = open_tab("/")
+  tab = clock_in()
   for _ in 0..5 { tab.click("Wait for mail") }
   expect tab.is_visible("You noticed 0 of 12 people in time.") and tab.count(css(".wet")) == 12
   expect tab.has_text(css(".signatures .director"), "with a skip")

@@ -1,10 +1,10 @@
-import test_tabs { css, open_tab }
-import ../steps { pass_weeks, switch_off }
+import test_tabs { css }
+import ../steps { clock_in, pass_weeks, switch_off }
 
 with test_tabs
 
 test "a complaint comes months late, and traces to the entry that caused it" {
-  tab = open_tab("/")
+  tab = clock_in()
   switch_off(tab, "TELEX")
   pass_weeks(tab, 1)
   switch_off(tab, "DOMESDAY")
@@ -19,7 +19,7 @@ test "a complaint comes months late, and traces to the entry that caused it" {
 }
 
 test "a mended ticket is closed with thanks, and still shows the chain as it was" {
-  tab = open_tab("/")
+  tab = clock_in()
   switch_off(tab, "DOT")
   pass_weeks(tab, 1)
   expect tab.texts(css(".inbox .badge")) == ["Open"]
@@ -36,7 +36,7 @@ test "a mended ticket is closed with thanks, and still shows the chain as it was
 }
 
 test "tickets stay unread until they're opened, even after a reload" {
-  tab = open_tab("/")
+  tab = clock_in()
   switch_off(tab, "BIG BEN")
   pass_weeks(tab, 1)
   expect tab.texts(css(".unread .sender")) == ["Inês", "Colin"]

@@ -1,10 +1,10 @@
-import test_tabs { css, open_tab }
-import ../steps { open_app, pass_weeks, switch_off }
+import test_tabs { css }
+import ../steps { clock_in, open_app, pass_weeks, switch_off }
 
 with test_tabs
 
 test "a silence is a notice that stops changing, with no ticket" {
-  tab = open_tab("/")
+  tab = clock_in()
   open_app(tab, "Noticeboard")
   expect tab.count(css(".note")) == 6 and tab.count(css(".stale")) == 0
   pass_weeks(tab, 1)

@@ -1,10 +1,10 @@
-import test_tabs { css, open_tab }
-import ../steps { have_tea, open_app, pass_weeks, switch_off }
+import test_tabs { css }
+import ../steps { clock_in, have_tea, open_app, pass_weeks, switch_off }
 
 with test_tabs
 
 test "tea tells what someone needs and whom they know, but not their cables" {
-  tab = open_tab("/")
+  tab = clock_in()
   expect have_tea(tab, "Colin") == [
     "Colin counts on the factory hooter, every working day.",
     "Colin counts on the stocktake, once a year, in September.",
@@ -15,7 +15,7 @@ test "tea tells what someone needs and whom they know, but not their cables" {
 }
 
 test "a silence comes out over tea, and ends in a friendship" {
-  tab = open_tab("/")
+  tab = clock_in()
   switch_off(tab, "GOSSIP")
   pass_weeks(tab, 1)
   open_app(tab, "Staff")
@@ -34,7 +34,7 @@ test "a silence comes out over tea, and ends in a friendship" {
 }
 
 test "someone with nobody to turn to stays cut off until it's mended" {
-  tab = open_tab("/")
+  tab = clock_in()
   switch_off(tab, "PIGEON")
   pass_weeks(tab, 1)
   expect have_tea(tab, "Stan")[1]
@@ -45,7 +45,7 @@ test "someone with nobody to turn to stays cut off until it's mended" {
 }
 
 test "a double click is one tea" {
-  tab = open_tab("/")
+  tab = clock_in()
   open_app(tab, "Staff")
   tab.press_in("Bea", "enter")
   tab.double_click("Go up for tea (1 week)")

@@ -1,9 +1,10 @@
-import test_tabs { css, open_tab }
+import test_tabs { css }
+import ../steps { clock_in }
 
 with test_tabs
 
 test "tracing a cable takes two weeks, and puts a face on it" {
-  tab = open_tab("/")
+  tab = clock_in()
   tab.press_in("Cable 18", "enter")
   expect tab.is_visible("You don't know who's on the other end.")
   tab.click("Trace upstairs (2 weeks)")
@@ -15,7 +16,7 @@ test "tracing a cable takes two weeks, and puts a face on it" {
 }
 
 test "a dead end is crossed out, even if the page is reloaded in the middle of the report" {
-  tab = open_tab("/")
+  tab = clock_in()
   tab.press_in("Cable 11", "enter")
   tab.click("Trace upstairs (2 weeks)")
   expect tab.texts(css(".finding")) == ["It goes to nobody."]
