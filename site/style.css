@@ -29,8 +29,8 @@ body { margin: 0; color: var(--ink); background: var(--wallpaper) }
 .kind-clock { --kind: #f28ba8 }
 
 /* Buttons stand proud of the window, as they did in 1999. */
-button:not(.plain, .link, .ghost, [role]) { border: 1.5px solid var(--ink); box-shadow: 2px 2px 0 #0003 }
-button:not(.plain, .link, .ghost, [role]):active { box-shadow: none }
+button:not(.plain, .link, .ghost, [role], th *) { border: 1.5px solid var(--ink); box-shadow: 2px 2px 0 #0003 }
+button:not(.plain, .link, .ghost, [role], th *):active { box-shadow: none }
 button small { font-weight: normal; color: inherit; opacity: 0.8 }
 
 /* A dialog that draws its own window or card. */

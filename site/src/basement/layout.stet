@@ -123,7 +123,7 @@ pub fn lead_end(machine: Machine) -> Point {
 pub fn lead_path(machine: Machine) -> Text {
   end = lead_end(machine)
   if is_on_shelf(machine) { return "M 1215 500 C 1120 380 {end.x} 520 {end.x} {end.y}" }
-  "M 1215 560 Q 1200 690 {end.x + 50} 690 Q {end.x} 690 {end.x} {end.y}"
+  "M 1215 560 Q 1190 690 1150 690 H {end.x + 20} Q {end.x} 690 {end.x} {end.y}"
 }
 
 // Gives a curve that leaves one point and reaches the other going straight down.

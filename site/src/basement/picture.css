@@ -11,6 +11,7 @@ text { font: bold 18px var(--font-typed); text-anchor: middle }
 
 .disc { fill: #2c2d38; stroke: var(--kind); stroke-width: 3 }
 .cable-badge text { fill: #f5efdc; font-size: 21px }
+.cable-badge .footnote { font-size: 15px; text-anchor: start }
 .dead-end { opacity: 0.45 }
 .traffic { fill: #2c2d38; stroke: #17161c; stroke-width: 2.5 }
 .traffic.seen { fill: #fffbe0; filter: drop-shadow(0 0 6px #ffe680) }
@@ -26,8 +27,8 @@ text { font: bold 18px var(--font-typed); text-anchor: middle }
 .lead > .stripes { stroke: #ef5a2c; stroke-dasharray: 9 }
 
 .choosable { cursor: pointer; outline: none; transition: opacity 0.25s }
-.dimmed { opacity: 0.5 }
-.dimmed .core { stroke-opacity: 0.45 }
+.dimmed { opacity: 0.72 }
+.dimmed .wire > .core { stroke-opacity: 0.35 }
 [aria-pressed="true"] .core { stroke-width: 5 }
 [aria-pressed="true"] .outline, :focus-visible > * > .outline { stroke: #fff; stroke-width: 9 }
 :is([aria-pressed="true"], .choosable:focus-visible) :is(.disc, .nameplate rect) { stroke: #fff; stroke-width: 4 }

@@ -76,6 +76,7 @@ view Badge(cable: Cable) {
       <g class="owner" data-person={job.person.name} transform="translate(0 -26) scale(0.4)">
         <Face person={job.person}/>
       </g>
+      <text class="footnote" x="8" y="22">{cable.number()}</text>
     } else {
       <text class="dead-end" y="-19">{cable.number()}</text>
       <line class="core" x1="-15" y1="-11" x2="15" y2="-41"/>

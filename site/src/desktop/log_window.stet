@@ -29,8 +29,8 @@ fn symptom_in_words(symptom: Symptom) -> Text {
 pub view LogWindow() {
   live lines = lines_of(session.year)
   live columns = [
-    data_table.column("number", "No."),
-    data_table.column("date", "Date", sortable: false),
+    data_table.column("number", "No.", width: 56),
+    data_table.column("date", "Date", sortable: false, width: 96),
     data_table.column("entry", "Entry", sortable: false, also_shows: ["symptoms"]),
   ]
   live table = data_table.table(

@@ -47,6 +47,19 @@ pub fn are_friends(workarounds: [Workaround], a: Person, b: Person) -> Bool {
   })
 }
 
+// Lists each pair of friends once, as the one who first needed help and the one who gave it.
+pub fn friendships(workarounds: [Workaround]) -> List<(Person, Person)> {
+  var pairs = List<(Person, Person)>()
+  for at, made in workarounds {
+    helper = made.way.helper() else continue
+    if not are_friends(workarounds[..at], made.job.person, helper) {
+      pairs.push((made.job.person, helper))
+    }
+  }
+
+  pairs
+}
+
 // People know their old acquaintances, their friends, and their friends' acquaintances.
 pub fn knows_person(workarounds: [Workaround], person: Person, other: Person) -> Bool {
   if person == other { return false }

@@ -25,3 +25,11 @@ test "a lead makes no friends" {
   history = [Workaround { day: 20, job: :labels, way: :lead(:bertha) }]
   expect Person.all.all(other => not are_friends(history, :dev, other))
 }
+
+test "a favor that's returned is still one friendship" {
+  history = [
+    Workaround { day: 20, job: :menu, way: :borrow(:payslips) },
+    Workaround { day: 90, job: :payslips, way: :borrow(:menu) },
+  ]
+  expect friendships(history) == [(:bea, :maureen)]
+}

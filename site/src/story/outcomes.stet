@@ -2,7 +2,7 @@
 import ../rules/game { Game }
 import ../rules/logbook { Move }
 import ../rules/troubles { Trouble }
-import ../rules/workarounds { Way, are_friends }
+import ../rules/workarounds { Way, friendships }
 import ../world/calendar { short_date }
 import ../world/machines { Kind }
 import ../world/people { Person }
@@ -43,20 +43,16 @@ pub fn way_in_words(person: Person, way: Way) -> Text {
   }
 }
 
-// Describes each friendship once, in the order in which they began.
-pub fn friendships(game: Game) -> List<Text> {
-  var lines = List<Text>()
-  for at, made in game.workarounds {
-    helper = made.way.helper() else continue
-    if are_friends(game.workarounds[..at], made.job.person, helper) { continue }
-    lines.push(friendship_in_words(made.job.person, helper))
+pub fn friendships_in_words(game: Game) -> List<Text> {
+  var helpers = Map<Person, List<Text>>()
+  for (person, helper) in friendships(game.workarounds) {
+    helpers.get_or_insert(person, []).push(helper.title)
   }
 
-  lines
+  helpers.map((person, names) => thanks_in_words(person, names.join(" and ")))
 }
 
-fn friendship_in_words(person: Person, helper: Person) -> Text {
-  name = helper.title
+fn thanks_in_words(person: Person, name: Str) -> Text {
   match person {
     :maureen => "Maureen is knitting {name} something long."
     :finch => "Mr Finch has told {name} his first name."
@@ -68,7 +64,7 @@ fn friendship_in_words(person: Person, helper: Person) -> Text {
     :wilf => "Wilf is teaching {name} the Sicilian Defence."
     :kit => "Kit has made {name} a tape."
     :dev => "Dev drives {name} home when it rains."
-    :stan => "Stan leaves tomatoes on {name}'s desk in the night."
+    :stan => "Stan leaves tomatoes for {name} in the night."
     :bea => "Bea gives {name} the corner piece of the crumble."
   }
 }

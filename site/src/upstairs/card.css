@@ -13,12 +13,12 @@
 h2 { margin: 0; font: italic 28px var(--font-heading); text-align: center; outline: none }
 p, ul, li { margin: 0; padding: 0; list-style: none }
 .verdict { font: bold 17px var(--font-heading); text-align: center; text-wrap: balance }
-.totals { display: flex; gap: 16px; justify-content: center; color: var(--faint-ink) }
+.totals { display: grid; grid-template-columns: auto auto; gap: 2px 28px; justify-content: center; color: var(--faint-ink) }
 
 .signatures {
   display: grid;
   grid-template-columns: repeat(auto-fill, minmax(205px, 1fr));
-  gap: 20px 28px;
+  gap: 16px 28px;
   align-content: space-evenly;
   padding: 28px 32px;
 }

@@ -2,10 +2,10 @@
 import widgets/dialog
 import ../rules/farewell
 import ../rules/wiring
+import ../rules/workarounds { friendships }
 import ../session
 import ../story/signatures { directors_words, margin_note, signature }
 import ../world/people { Person }
-import ./staff { Friendships }
 import ./umbrella { Umbrella }
 
 pub view FarewellCard(on.close) {
@@ -36,8 +36,10 @@ view Summary() {
     <li>"{wiring.count_off(session.year.log).with_noun("machine", "machines")} off"</li>
     <li>{(session.year.troubles.size - @silences).with_noun("complaint", "complaints")}</li>
     <li>{@silences.with_noun("silence", "silences")}</li>
+    <li>
+      {friendships(session.year.workarounds).size.with_noun("new friendship", "new friendships")}
+    </li>
   </ul>
-  <Friendships/>
 }
 
 view Signature(person: Person) {

@@ -76,8 +76,8 @@ view JobNotes(job: Job) {
   </section>
 }
 
-pub view Friendships() {
-  live lines = outcomes.friendships(session.year)
+view Friendships() {
+  live lines = outcomes.friendships_in_words(session.year)
 
   if not @lines.is_empty() {
     <ul class="friendships" aria-label="New friendships">

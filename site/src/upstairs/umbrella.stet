@@ -37,7 +37,7 @@ pub view Umbrella(sheltered: List<Person>) {
       <g
         class="dry"
         data-person={person.name}
-        transform="translate({99 + place % 4 * 54} {176 + place / 4 * 52}) scale(0.46)"
+        transform="translate({99 + place % 4 * 54} {280 - place / 4 * 52}) scale(0.46)"
       >
         <Face person={person}/>
       </g>
