@@ -30,6 +30,13 @@ pub fn regard(game: Game, person: Person) -> Regard {
     }
   }
 
+  // Anyone who was met, never troubled and left with everything working does count.
+  claim if has_met(game, person)
+      and jobs_of(person).all(job => game.can_run(job))
+      and game.troubles.all(trouble => trouble.symptom.job.person != person) {
+    result.was_noticed_in_time()
+  }
+
   // Nobody refuses to sign unless a job of their own really failed.
   claim if result is :hurt(job) {
     job.person == person and any trouble in game.troubles { trouble.symptom.job == job }

@@ -113,6 +113,10 @@ fn Game.attempt(edit self, job: Job, day: Day) {
   proved require day < @today and every entry in @log { entry.day <= day }
   spec is_news = job.is_needed_on(day) and not old @can_run(job) and old @open_trouble(job) is none
   claim @troubles.size == old @troubles.size + if is_news { 1 } else { 0 }
+  claim if is_news {
+    @troubles.last() is some(new)
+      and (new.symptom.job, new.symptom.day, new.symptom.way) == (job, day, @way_for(job))
+  }
 
   if not job.is_needed_on(day) or @open_trouble(job) is not none { return }
   if symptom_on(@log, day, job, @way_for(job)) is some(symptom) {

@@ -1,10 +1,13 @@
 // A trouble lasts from a symptom until its job runs again.
 import ../world/calendar { Day }
+import ./logbook { Move }
 import ./symptoms { Symptom }
 
 // People wait this many days before they give up on the technician. No move takes longer, so
 // there's always a chance to answer in time.
 pub const patience = 14
+
+claim every move: Move { 7 * move.weeks() <= patience }
 
 // The technician mended the chain, or came upstairs and helped to find a workaround, or else the
 // person coped by finding one alone.

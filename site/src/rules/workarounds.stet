@@ -90,6 +90,15 @@ fn ways_to_do(job: Job) -> List<Way> {
 pub fn choose(log: [Entry], workarounds: [Workaround], job: Job) -> Way? {
   claim if result is some(way) { knows_of(workarounds, job.person, way) and way.works(log) }
 
+  // Nobody turns to themselves, or to a stranger whom no friend could have introduced.
+  claim if result?.helper() is some(helper) {
+    helper != job.person
+      and (are_acquainted(job.person, helper) or any friend in Person.all {
+        are_friends(workarounds, job.person, friend)
+          and (friend == helper or are_acquainted(friend, helper))
+      })
+  }
+
   // Nobody goes without while they know of a way that would work.
   claim if result is none {
     every way in ways_to_do(job) {
