@@ -1,5 +1,6 @@
 import test_tabs { css }
-import ../steps { clock_in, pass_weeks, switch_off }
+import ../rules/playing { off }
+import ../steps { clock_in, resume, pass_weeks, switch_off }
 
 with test_tabs
 
@@ -78,4 +79,24 @@ test "workarounds show in the basement as new dependencies" {
   expect tab.attribute(css(".lead"), "aria-label") == "Dev's lead to BERTHA"
   tab.press_in("BERTHA", "enter")
   expect tab.is_visible("Dev's own lead is taped to the side.")
+}
+
+test "a machine lists who is known to be on it, and where its link goes now" {
+  tab = resume([:trace(:payslips), :trace(:typing_pool), :reroute(:bertha_link, :magpie)])
+  tab.press_in("BERTHA", "enter")
+  expect tab.texts(css(".sockets li"))
+    == ["Cable 4 Maureen, for the payslips.", "Cable 11 Nobody.", "1 free socket"]
+  expect tab.is_visible("Running. It needs MAGPIE.")
+}
+
+test "a cable is chosen by its number, and its light stops at a loose plug" {
+  tab = resume([:disconnect(:cable(:bertha_link))])
+  tab.click(css(`[aria-label="Cable 4"] .cable-badge`))
+  expect tab.texts(css(".inspector h3")) == ["Cable 4"]
+  expect tab.texts(css(".choosable:not(.dimmed) text")) == ["4", "BERTHA"]
+}
+
+test "the quota's meter tells a spared machine from those that are off" {
+  tab = resume([off(:telex), off(:dot), :spare(:tock)])
+  expect (tab.count(css(".quota .filled")), tab.count(css(".quota .fudged"))) == (2, 1)
 }

@@ -49,4 +49,5 @@ test "tea in the last week is told before the card opens, and counts" {
   expect have_tea(tab, "Stan").size == 1
   expect tab.is_visible("You noticed 1 of 12 people in time.")
   expect tab.has_text(css(".signatures .director"), "Eight, on paper.")
+  expect tab.is_visible("7 machines off")
 }

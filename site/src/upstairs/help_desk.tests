@@ -1,5 +1,6 @@
 import test_tabs { css }
-import ../steps { clock_in, pass_weeks, switch_off }
+import ../rules/playing { off, weeks }
+import ../steps { clock_in, resume, pass_weeks, switch_off }
 
 with test_tabs
 
@@ -43,4 +44,18 @@ test "tickets stay unread until they're opened, even after a reload" {
   tab.click(css(".subject", text: "Nobody has had lunch"))
   tab.reload()
   expect tab.texts(css(".unread .sender")) == ["Inês"] and tab.texts(css(".count")) == ["1 unread"]
+}
+
+test "an ignored ticket closes without thanks, and comes back when its workaround is cut" {
+  tab = resume([off(:dot)] + weeks(3))
+  expect tab.has_text(css(".outcome"), "Dev gave up on you") and tab.count(css(".reply")) == 0
+  switch_off(tab, "MOTHER")
+  pass_weeks(tab, 1)
+  tab.click(css(".inbox button:has(.badge) .sender", text: "Dev"))
+  tab.click("Trace it to your log")
+  expect tab.texts(css(".causes .cut")) == ["DOT", "MOTHER"]
+  expect tab.texts(css(".entry")) == [
+    "No. 1, Mon 4 Jan, 21 days before: Switched off DOT",
+    "No. 2, Mon 25 Jan, that morning: Switched off MOTHER",
+  ]
 }

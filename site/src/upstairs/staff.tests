@@ -1,5 +1,6 @@
 import test_tabs { css }
-import ../steps { clock_in, have_tea, open_app, pass_weeks, switch_off }
+import ../rules/playing { off }
+import ../steps { clock_in, resume, have_tea, open_app, pass_weeks, switch_off }
 
 with test_tabs
 
@@ -51,4 +52,11 @@ test "a double click is one tea" {
   tab.double_click("Go up for tea (1 week)")
   tab.click("Back downstairs")
   expect tab.is_visible("51 weeks left")
+}
+
+test "the technician owns up to a cut only if the cable is known to be theirs" {
+  expect have_tea(resume([off(:pigeon)]), "Stan")
+    == ["Stan counts on the rain forecast, every working day."]
+  expect have_tea(resume([:trace(:forecast), off(:pigeon)]), "Stan")[0]
+    .ends_with("You promise to mend it.")
 }
