@@ -25,6 +25,12 @@ test "someone with no workaround forgives a late repair" {
   expect regard(game, :stan) == :forgiving(:forecast)
 }
 
+test "mending someone's latest trouble doesn't make up for an earlier one" {
+  game = finished([off(:bertha), off(:domesday)] + weeks(15) + [back_on(:domesday)])
+  expect game.troubles.filter_map(trouble => trouble.ending?.outcome) == [:coped, :mended]
+  expect regard(game, :maureen) == :hurt(:payslips)
+}
+
 test "a yearly job that's cut after its day leaves a surprise for next year" {
   game = finished([Move.visit(:maureen)] + weeks(20) + [off(:domesday)])
   expect game.troubles.is_empty()

@@ -13,10 +13,26 @@ test "a silence is only heard over tea with the person who kept it" {
   expect heard_jobs(finished(cut)) == [:labels, :menu]
 }
 
+test "tea on the morning that a job first fails is too early to hear of it" {
+  game = played([off(:pigeon), :visit(:stan)])
+  expect game.troubles.map(trouble => trouble.symptom.day) == [0]
+  expect heard_jobs(game).is_empty() and not knows_far_end(game, :forecast)
+}
+
 test "tea ends a trouble with a workaround" {
   game = played([off(:gossip), :wait, :visit(:wilf)])
   expect game.troubles[0].ending == Ending { day: 7, outcome: :helped }
   expect game.workarounds == [Workaround { day: 7, job: :chess, way: :by_hand(:kit) }]
+}
+
+test "one tea helps with both of someone's troubles" {
+  game = played([off(:cuckoo), off(:dot), :wait, :visit(:bea)])
+  expect game.workarounds == [
+    Workaround { day: 7, job: :ovens, way: :by_hand(:stan) },
+    Workaround { day: 7, job: :menu, way: :borrow(:payslips) },
+  ]
+  hers = game.troubles.filter(trouble => trouble.symptom.job.person == :bea)
+  expect hers.filter_map(trouble => trouble.ending?.outcome) == [:helped, :helped]
 }
 
 test "a warning prevents the complaint, but only if the cable is known to be theirs" {
