@@ -31,6 +31,13 @@ test "mending someone's latest trouble doesn't make up for an earlier one" {
   expect regard(game, :maureen) == :hurt(:payslips)
 }
 
+test "tea after a failure makes amends, even if it finds no way and they cope alone later" {
+  (cut, later) = ([off(:dot), off(:bertha), off(:caxton), :wait], [off(:hermes)])
+  game = finished(cut + [Move.visit(:dev)] + later)
+  expect game.troubles[0].ending?.outcome == :coped and regard(game, :dev) == :forgiving(:labels)
+  expect regard(finished(cut + weeks(1) + later), :dev) == :hurt(:labels)
+}
+
 test "a yearly job that's cut after its day leaves a surprise for next year" {
   game = finished([Move.visit(:maureen)] + weeks(20) + [off(:domesday)])
   expect game.troubles.is_empty()

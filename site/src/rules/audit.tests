@@ -1,0 +1,92 @@
+// Random years are played in both the game and a plain model, which takes nothing from the game.
+import ../world/cables { Cable }
+import ../world/jobs { Job }
+import ../world/people { Person }
+import ./farewell { noticed_in_time, quota_result, regard }
+import ./game { Game }
+import ./knowledge
+import ./plain_year { PlainYear, is_due }
+import ./random_years { random_year }
+import ./refusals { Refusal }
+import ./workarounds { knows_person }
+
+const years = 100
+
+fn expect_same_history(game: Game, model: PlainYear) {
+  expect game.today == model.today and game.log == model.log
+  expect game.workarounds == model.workarounds
+  expect game.troubles == model.troubles
+  expect game.last_runs == model.last_runs and game.last_traffic == model.last_traffic
+}
+
+fn expect_same_knowledge(game: Game, model: PlainYear) {
+  for at, trouble in game.troubles {
+    expect knowledge.has_heard(game, trouble.symptom) == not model.unspoken.has(at)
+  }
+
+  expect Set.of(Cable.all.filter(cable => knowledge.knows_far_end(game, cable)))
+    == model.known_cables
+  for job in Job.all {
+    is_known = model.known_cables.has(job.cable)
+    expect knowledge.knows_job(game, job) == (is_known or model.told_jobs.has(job))
+    expect knowledge.is_known_broken(game, job) == (is_known and model.is_down(job))
+  }
+}
+
+fn expect_same_card(game: Game, model: PlainYear) {
+  for person in Person.all { expect regard(game, person) == model.regard(person) }
+  expect noticed_in_time(game)
+    == Person.all.filter(person => model.regard(person) is :fond | :thankful(_))
+  expect quota_result(game) == model.verdict()
+}
+
+test "after every move of a random year, the game agrees with the model" {
+  set_time_limit(120s)
+  var game = Game(), model = PlainYear {}
+  for move in random_year(each(0..years)) {
+    is_allowed = model.play(move)
+    expect game.play(move) == is_allowed
+    expect_same_history(game, model)
+    if not is_allowed { continue }
+    expect_same_knowledge(game, model)
+    expect_same_card(game, model)
+  }
+
+  for person in Person.all {
+    expect Person.all.filter(other => knows_person(game.workarounds, person, other))
+      == Person.all.filter(other => model.would_ask(person, other))
+  }
+}
+
+test "those years reach every refusal, ending, regard and verdict" {
+  set_time_limit(120s)
+  var refusals = Set<Refusal>(), games = List<Game>()
+  for seed in 0..years {
+    var game = Game()
+    for move in random_year(seed) {
+      if game.refusal(move) is some(refusal) { refusals.add(refusal) } else { _ = game.play(move) }
+    }
+
+    games.push(game)
+  }
+
+  expect refusals == Set.of(Refusal.all)
+  expect Set.of(games.map(quota_result)).size == 3
+
+  // Mending and helping can be in time or late, and coping is always late.
+  endings = games
+    .flat_map(game => game.troubles)
+    .filter_map(trouble => (try trouble.ending?.outcome, trouble.was_left_too_long(364)))
+  expect Set.of(endings).size == 5
+
+  regards = games.flat_map(game => Person.all.map(person => regard(game, person)))
+  expect regards.has(:fond) and regards.has(:polite)
+  expect regards.any(felt => felt is :thankful(_)) and regards.any(felt => felt is :forgiving(_))
+  expect regards.any(felt => felt is :unaware(_)) and regards.any(felt => felt is :hurt(_))
+}
+
+test "on every day of the year, the jobs that are due are those of a calendar counted by hand" {
+  for day in 0..=361 {
+    expect Job.all.filter(job => job.is_needed_on(day)) == Job.all.filter(job => is_due(job, day))
+  }
+}

@@ -1,0 +1,238 @@
+// A plain model of the whole year. It shares only types and the tables in world/ with the game. The
+// game works feelings and knowledge out from dates, so this notes them down as they happen.
+import ../world/cables { Cable }
+import ../world/calendar { Day }
+import ../world/jobs { Job }
+import ../world/machines { Machine }
+import ../world/people { Person, are_acquainted, knows_machine }
+import ./farewell { Quota, Regard }
+import ./logbook { Entry, Move }
+import ./plain_basement { PlainBasement }
+import ./symptoms { Symptom }
+import ./troubles { Ending, Outcome, Trouble }
+import ./workarounds { Way, Workaround }
+
+const month_lengths = [31, 28, 31, 30, 31, 30, 31, 31, 30, 31, 30, 31]
+
+pub fn is_due(job: Job, day: Day) -> Bool {
+  var month = 0, date = 4 + day
+  while date > month_lengths[month] {
+    date -= month_lengths[month]
+    month += 1
+  }
+
+  (weekday, nth) = (day % 7, (date + 6) / 7)
+  match job.schedule {
+    :weekdays => weekday < 5
+    :weekly(its_day) => weekday == Int(its_day)
+    :monthly(its_nth, its_day) => nth == its_nth and weekday == Int(its_day)
+    :yearly(its_nth, its_day, its_month) =>
+      nth == its_nth and weekday == Int(its_day) and month == Int(its_month)
+  }
+}
+
+pub data PlainYear {
+  today: Day = 0,
+  basement: PlainBasement = PlainBasement {},
+  log: List<Entry> = [],
+  troubles: List<Trouble> = [],
+  workarounds: List<Workaround> = [],
+  last_runs: Map<Job, Day> = Map(),
+  last_traffic: Map<Cable, Day> = Map(),
+  habits: Map<Job, Way> = Map(),
+  introduced: Set<(Person, Person)> = Set(),
+  met: Set<Person> = Set(),
+  traced: Set<Cable> = Set(),
+  known_cables: Set<Cable> = Set(),
+  told_jobs: Set<Job> = Set(),
+  // These hold positions in `troubles`.
+  waiting: Map<Job, Size> = Map(),
+  unspoken: Set<Size> = Set(),
+  late: Set<Size> = Set(),
+  talked_over: Set<Size> = Set(),
+  grudges: Set<Size> = Set(),
+}
+
+// A move is allowed if there's time for it, it does something, and it leaves a sound basement.
+pub fn PlainYear.allows(self, move: Move) -> Bool {
+  if @today == 364 or @today + days_for(move) > 364 { return false }
+  match move {
+    :visit(_) | :wait => true
+    :trace(cable) => cable.serves is none and not @traced.has(cable)
+    :reroute(cable, machine)
+      if @basement.is_off(machine) or @basement.plugs.get(cable) == machine => false
+    else => {
+      var after = copy @basement
+      after.apply(@log.size, move)
+      after != @basement
+        and Machine.all.all(machine => after.plugs_fit(machine))
+        and not (after.sheet is some(covered) and after.is_off(covered))
+    }
+  }
+}
+
+fn days_for(move: Move) -> Int {
+  match move {
+    :trace(_) | :reroute(_, _) => 14
+    :visit(_) | :wait => 7
+    else => 0
+  }
+}
+
+pub fn PlainYear.play(edit self, move: Move) -> Bool {
+  if not @allows(move) { return false }
+  @basement.apply(@log.size, move)
+  if move != :wait { @log.push(Entry { day: @today, move }) }
+  for job in Job.all {
+    if move == :visit(job.person) { @talk_over(job) }
+    if move == :visit(job.person) or move == :trace(job.cable) { @met.add(job.person) }
+  }
+
+  if move is :trace(cable) {
+    @traced.add(cable)
+    @known_cables.add(cable)
+  }
+
+  for _ in 0..days_for(move) {
+    if @today <= 361 {
+      for job in Job.all { @work_at(job) }
+    }
+
+    @today += 1
+  }
+
+  if @today == 364 {
+    @unspoken = Set()
+    @known_cables = Set.of(Cable.all)
+  }
+
+  true
+}
+
+fn PlainYear.talk_over(edit self, job: Job) {
+  @told_jobs.add(job)
+  for at, trouble in @troubles {
+    if trouble.symptom.job != job { continue }
+    @known_cables.add(job.cable)
+    @talked_over.add(at)
+    _ = @unspoken.swap_remove(at)
+    _ = @grudges.swap_remove(at)
+  }
+
+  if @known_cables.has(job.cable) and @is_down(job) and @invent(job) { @close(job, :helped) }
+}
+
+fn PlainYear.work_at(edit self, job: Job) {
+  if @waiting.get(job) is some(at) {
+    waited = @today - @troubles[at].symptom.day
+    if waited > 14 { @late.add(at) }
+    if not @is_down(job) {
+      @close(job, :mended)
+    } else if waited >= 14 and @invent(job) {
+      @close(job, :coped)
+    }
+  }
+
+  if @waiting.has(job) or not is_due(job, @today) { return }
+  if @is_down(job) { @open(job) } else { @run(job) }
+}
+
+pub fn PlainYear.is_down(self, job: Job) -> Bool {
+  not @basement.causes(job, @habits.get(job)).is_empty()
+}
+
+fn PlainYear.open(edit self, job: Job) {
+  way = @habits.get(job)
+  causes = @basement.causes(job, way).map(at => at)
+  @waiting[job] = @troubles.size
+  if job.is_quiet() { @unspoken.add(@troubles.size) } else { @known_cables.add(job.cable) }
+  @troubles.push(Trouble {
+    symptom: Symptom { day: @today, job, way, log_size: @log.size, causes },
+  })
+}
+
+fn PlainYear.close(edit self, job: Job, outcome: Outcome) {
+  at = @waiting.swap_remove(job) else return
+  @troubles[at].ending = Ending { day: @today, outcome }
+  if @today - @troubles[at].symptom.day <= 14 { @run(job) } else { @late.add(at) }
+  if outcome == :coped {
+    @late.add(at)
+    if not @talked_over.has(at) { @grudges.add(at) }
+  }
+}
+
+fn PlainYear.run(edit self, job: Job) {
+  var parts = @basement.parts_under(:cable(job.cable))
+  if @habits.get(job) is some(way) and @basement.works(way) { parts = @basement.parts_for(way) }
+  @last_runs[job] = @today
+  for cable in Cable.all {
+    if parts.has(:cable(cable)) { @last_traffic[cable] = @today }
+  }
+}
+
+pub fn PlainYear.would_ask(self, person: Person, other: Person) -> Bool {
+  person != other and (are_acquainted(person, other) or @introduced.has((person, other)))
+}
+
+// Tries a lead, then a loan, and then a favor. Returns false if none of them works.
+fn PlainYear.invent(edit self, job: Job) -> Bool {
+  (person, kind) = (job.person, job.cable.first_machine.kind)
+  var ideas = List<(Way, Person?)>()
+  for machine in Machine.all {
+    if machine.kind == kind and knows_machine(person, machine) {
+      ideas.push((:lead(machine), none))
+    }
+  }
+
+  for other in Job.all {
+    if other.cable.first_machine.kind == kind and @would_ask(person, other.person) {
+      ideas.push((:borrow(other), other.person))
+    }
+  }
+
+  for other in Person.all {
+    if other.knack == kind and @would_ask(person, other) { ideas.push((:by_hand(other), other)) }
+  }
+
+  (way, helper) = ideas.first_where(idea => @basement.works(idea.0)) else return false
+  @habits[job] = way
+  @workarounds.push(Workaround { day: @today, job, way })
+  if helper is some(friend) {
+    @introduce(person, friend)
+    @introduce(friend, person)
+  }
+
+  true
+}
+
+fn PlainYear.introduce(edit self, person: Person, friend: Person) {
+  for other in Person.all {
+    if other == friend or are_acquainted(friend, other) { @introduced.add((person, other)) }
+  }
+}
+
+pub fn PlainYear.regard(self, person: Person) -> Regard {
+  var sore: Job? = none, overdue: Job? = none, latest: Job? = none
+  for at, trouble in @troubles {
+    job = trouble.symptom.job
+    if job.person != person { continue }
+    latest = job
+    if @late.has(at) { overdue = job }
+    if @grudges.has(at) or @waiting.get(job) == at { sore = job }
+  }
+
+  if sore is some(job) { return :hurt(job) }
+  for job in Job.all {
+    if job.person == person and @is_down(job) { return :unaware(job) }
+  }
+
+  if overdue is some(job) { return :forgiving(job) }
+  if @met.has(person) { return :fond }
+  if latest is some(job) { :thankful(job) } else { :polite }
+}
+
+pub fn PlainYear.verdict(self) -> Quota {
+  off = Machine.all.count(machine => @basement.is_off(machine))
+  if off >= 8 { return :met }
+  if off == 7 and @basement.sheet is not none { :met_on_paper } else { :missed }
+}
