@@ -1,6 +1,9 @@
 // What's said over tea.
 import ../rules/game { Game }
 import ../rules/knowledge { has_heard, knows_far_end }
+import ../rules/troubles { Ending }
+import ../rules/workarounds { Way }
+import ../world/calendar { Day }
 import ../world/jobs { Job, jobs_of }
 import ../world/people { Person }
 import ./outcomes { way_in_words }
@@ -40,9 +43,8 @@ pub fn news(before: Game, after: Game, person: Person) -> List<Text> {
     )
     if owns_up { lines.push("“{confession(job)}”") }
 
-    made = after.workarounds.first_where(other => other.job == job and other.day == before.today)
-    if made is some(workaround) {
-      lines.push("You find another way for {job.title}. {way_in_words(person, workaround.way)}")
+    if found_together(after, job, before.today) is some(way) {
+      lines.push("You find another way for {job.title}. {way_in_words(person, way)}")
     } else if (owns_up or knows_far_end(before, job.cable)) and not before.can_run(job) {
       lines.push("{person.title} knows no other way to manage {job.title}. You promise to mend it.")
     } else {
@@ -51,4 +53,14 @@ pub fn news(before: Game, after: Game, person: Person) -> List<Text> {
   }
 
   lines
+}
+
+// Someone who had no way at tea may hear of one from a new friend, and cope alone that same day.
+fn found_together(game: Game, job: Job, day: Day) -> Way? {
+  alone = Ending { day, outcome: :coped }
+  if game.troubles.any(trouble => trouble.symptom.job == job and trouble.ending == alone) {
+    return none
+  }
+
+  game.workarounds.first_where(made => made.job == job and made.day == day)?.way
 }
