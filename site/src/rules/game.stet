@@ -82,6 +82,10 @@ pub fn Game.play(edit self, move: Move) -> Bool {
 
 // Moves that are refused are skipped, since saved ones may come from two tabs at once.
 pub fn replay(moves: [Move]) -> Game {
+  // No save can hang or crash the game, whatever moves it holds.
+  claim terminates
+  claim never panics
+
   var game = Game()
   for move in moves { _ = game.play(move) }
   game
@@ -128,6 +132,8 @@ fn Game.attempt(edit self, job: Job, day: Day) {
 
 // Someone who is waiting tries again each day, and looks for another way once their patience ends.
 fn Game.follow_up(edit self, at: Size, day: Day) {
+  require at < @troubles.size
+
   job = @troubles[at].symptom.job
   if @can_run(job) {
     @end_trouble(at, day, :mended)
@@ -145,6 +151,8 @@ fn Game.work_around(edit self, job: Job, day: Day) -> Bool {
 
 // The run that was missed is made up for, unless its moment has passed.
 fn Game.end_trouble(edit self, at: Size, day: Day, outcome: Outcome) {
+  require at < @troubles.size
+
   @troubles[at].ending = Ending { day, outcome }
   if day <= @troubles[at].deadline() { @record_run(@troubles[at].symptom.job, day) }
 }

@@ -21,7 +21,12 @@ pub type Move =
 pub Part is Json
 pub Move is Json
 
-pub data Entry { day: Day, move: Move }
+// A cable only ever moves to a machine of its own kind, which keeps every chain from looping.
+pub data Entry { day: Day, move: Move } where move.fits()
+
+pub fn Move.fits(self) -> Bool {
+  if self is :reroute(cable, machine) { cable.kind() == machine.kind } else { true }
+}
 
 // Breaking things takes no time at all, and being careful takes a lot.
 pub fn Move.weeks(self) -> Size {

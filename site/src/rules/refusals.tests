@@ -13,6 +13,10 @@ test "a plug can't go back once its socket has been given away" {
   expect game.refusal(:reconnect(:cable(:letters))) == :no_socket
 }
 
+test "a link can't be plugged into its own machine, or into one that needs it" {
+  expect played([]).refusal(:reroute(:mother_link, each(Machine.mother, :bertha))) == :wrong_kind
+}
+
 test "nothing is done twice" {
   game = played([off(:dot), :trace(:tax), :spare(:tock)])
   expect game.refusal(each(off(:dot), Move.trace(:tax), Move.spare(:tock))) == :already_done

@@ -29,6 +29,8 @@ pub fn is_plugged_in(log: [Entry], cable: Cable) -> Bool { cut_by(log, :cable(ca
 
 // Returns the machine that the cable is plugged into, or was last pulled out of.
 pub fn machine_of(log: [Entry], cable: Cable) -> Machine {
+  claim result.kind == cable.kind()
+
   latest = log.last_where(entry => entry.move is :reroute(moved, _) and moved == cable)
   if latest?.move is some(:reroute(_, machine)) { machine } else { cable.first_machine }
 }
@@ -41,8 +43,21 @@ pub fn free_sockets(log: [Entry], machine: Machine) -> Int {
   machine.sockets - plugged_into(log, machine).size
 }
 
+// A chain has at most this many parts after this one.
+spec fn height(part: Part) -> Int {
+  of_machine = match part.kind() {
+    :print | :phone => 4
+    :records => 2
+    :clock => 0
+  }
+
+  if part is :cable(_) { of_machine + 1 } else { of_machine }
+}
+
 // Returns the part that this one relies on directly.
 fn supplier(log: [Entry], part: Part) -> Part? {
+  claim if result is some(next) { height(next) < height(part) }
+
   match part {
     :cable(cable) => Part.machine(machine_of(log, cable))
     :machine(machine) => Part.cable(try link_of(machine))
@@ -53,9 +68,17 @@ fn supplier(log: [Entry], part: Part) -> Part? {
 pub fn chain(log: [Entry], start: Part) -> List<Part> {
   claim result.first() == start
   claim every i in 0..result.size { result.get(i + 1) == supplier(log, result[i]) }
+  claim terminates
+  claim never panics
 
   var parts: List<Part> = [start]
-  while supplier(log, parts[parts.size - 1]) is some(next) { parts.push(next) }
+  while supplier(log, parts[parts.size - 1]) is some(next) {
+    invariant parts.size + height(parts[parts.size - 1]) <= 6
+    decreases height(parts[parts.size - 1])
+
+    parts.push(next)
+  }
+
   parts
 }
 

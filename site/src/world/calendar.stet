@@ -10,6 +10,9 @@ pub const last_day = 361  // This is Friday 31 December.
 const first_day_since_1970 = 10_595
 const ordinals: List<Text> = ["first", "second", "third", "fourth"]
 
+// These are the days that a time.Date can hold, in the years from 0 to 9999.
+pub type DatedDay = Int where -730_123 <= it <= 2_922_301
+
 pub table Weekday | title: Str {
   monday          | "Monday"
   tuesday         | "Tuesday"
@@ -40,17 +43,17 @@ pub type Nth = Int where 1 <= it <= 4
 
 pub type Schedule = weekdays | weekly(Weekday) | monthly(Nth, Weekday) | yearly(Nth, Weekday, Month)
 
-fn date(day: Day) -> time.Date { time.Date.from_day_number(first_day_since_1970 + day) }
+fn date(day: DatedDay) -> time.Date { time.Date.from_day_number(first_day_since_1970 + day) }
 
 fn weekday_of(day: Day) -> Weekday { Weekday.all[day.floor_mod(7)] }
 
-pub fn month_of(day: Day) -> Month { Month.all[date(day).month - 1] }
+pub fn month_of(day: DatedDay) -> Month { Month.all[date(day).month - 1] }
 
-fn is_nth(day: Day, nth: Nth, weekday: Weekday) -> Bool {
+fn is_nth(day: DatedDay, nth: Nth, weekday: Weekday) -> Bool {
   weekday_of(day) == weekday and Int(date(day).day).ceil_div(7) == nth
 }
 
-pub fn Schedule.falls_on(self, day: Day) -> Bool {
+pub fn Schedule.falls_on(self, day: DatedDay) -> Bool {
   match self {
     :weekdays => weekday_of(day) is not (:saturday | :sunday)
     :weekly(weekday) => weekday_of(day) == weekday

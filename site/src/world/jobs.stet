@@ -1,6 +1,6 @@
 // What the staff rely on the basement for.
 import ./cables { Cable }
-import ./calendar { Day, Schedule }
+import ./calendar { Day, Schedule, last_day }
 import ./people { Person }
 
 pub table Job  | person: Person | cable: Cable  | schedule: Schedule                | title: Str {
@@ -24,7 +24,11 @@ pub table Job  | person: Person | cable: Cable  | schedule: Schedule            
   letters      | :edith         | :letters      | :yearly(1, :monday, :december)    | "the Christmas letters"
 }
 
-pub fn Job.is_needed_on(self, day: Day) -> Bool { @schedule.falls_on(day) }
+pub fn Job.is_needed_on(self, day: Day) -> Bool {
+  claim never panics
+
+  0 <= day <= last_day and @schedule.falls_on(day)
+}
 
 // Nobody would trouble the help desk about these. When one breaks, a notice just fails to appear.
 pub fn Job.is_quiet(self) -> Bool {
