@@ -3,20 +3,14 @@ import ../world/cables { Cable }
 import ../world/calendar { Day, last_day, weeks_in_year }
 import ../world/jobs { Job, jobs_of }
 import ../world/people { Person }
+import ./history { is_called_for, is_traceable, way_on }
 import ./knowledge
 import ./logbook { Entry, Move, Part }
 import ./refusals { Refusal }
-import ./symptoms { Symptom, can_run, is_explained_by, symptom_on }
+import ./symptoms { can_run, symptom_on }
 import ./troubles { Ending, Outcome, Trouble }
 import ./wiring
 import ./workarounds { Way, Workaround, choose, knows_of, way_for }
-
-// The symptom is explained by exactly the entries that are dated on or before its day.
-spec fn is_traceable(symptom: Symptom, log: [Entry]) -> Bool {
-  symptom.log_size <= log.size
-    and is_explained_by(symptom, log[..symptom.log_size])
-    and every at in 0..log.size { (at < symptom.log_size) == (log[at].day <= symptom.day) }
-}
 
 pub type Game {
   pub readonly today: Day = 0,  // This day's work hasn't begun yet.
@@ -31,6 +25,13 @@ pub type Game {
   claim every trouble in @troubles {
     trouble.symptom.day < @today and is_traceable(trouble.symptom, @log)
   }
+  // A symptom names the workaround that was in force on its day.
+  claim every trouble in @troubles {
+    trouble.symptom.way == way_on(@workarounds, trouble.symptom.job, trouble.symptom.day)
+  }
+  claim every made in @workarounds { made.day < @today }
+  // A workaround is only made for a broken job, is of that job's kind, and works on its day.
+  claim every i in 0..@workarounds.size { is_called_for(@workarounds[i], @workarounds[..i], @log) }
   // Every workaround uses a person or a machine that its inventor knew at the time.
   claim every i in 0..@workarounds.size {
     knows_of(@workarounds[..i], @workarounds[i].job.person, @workarounds[i].way)
@@ -75,8 +76,10 @@ pub fn Game.play(edit self, move: Move) -> Bool {
 
   if @refusal(move) is not none { return false }
   if move != :wait { @log.push(Entry { day: @today, move }) }
-  if move is :visit(person) { @have_tea(person) }
-  for _ in 0..7 * move.weeks() { @pass_day() }
+  for passed in 0..7 * move.weeks() {
+    @pass_day(if passed == 0 and move is :visit(person) { person } else { none })
+  }
+
   true
 }
 
@@ -91,22 +94,37 @@ pub fn replay(moves: [Move]) -> Game {
   game
 }
 
+// The day's work has begun, and no move has been made since.
+spec fn Game.is_during(self, day: Day) -> Bool {
+  day == @today - 1 and every entry in @log { entry.day <= day }
+}
+
+spec fn Game.has_failed_on(self, job: Job, day: Day) -> Bool {
+  any trouble in @troubles { trouble.symptom.job == job and trouble.symptom.day == day }
+}
+
 // Over tea, people own up to their troubles, and the technician owns up to any cut that's known to
 // be theirs. Then the two look for a workaround together.
-fn Game.have_tea(edit self, person: Person) {
+fn Game.have_tea(edit self, person: Person, day: Day) {
+  proved require @is_during(day) and every trouble in @troubles { trouble.symptom.day < day }
+
   for job in jobs_of(person) {
     if not knowledge.is_known_broken(self, job) { continue }
-    if @work_around(job, @today) and @open_trouble(job) is some(at) {
-      @end_trouble(at, @today, :helped)
-    }
+    if @work_around(job, day) and @open_trouble(job) is some(at) { @end_trouble(at, day, :helped) }
   }
 }
 
-fn Game.pass_day(edit self) {
+// Any tea comes before the day's work.
+fn Game.pass_day(edit self, host: Person?) {
   day = @today
   @today += 1
+  if host is some(person) { @have_tea(person, day) }
   if day > last_day { return }
-  for job in Job.all {
+  for done, job in Job.all {
+    invariant every trouble in @troubles {
+      trouble.symptom.day < day or Int(trouble.symptom.job) < done
+    }
+
     if @open_trouble(job) is some(at) { @follow_up(at, day) }
     @attempt(job, day)
   }
@@ -114,7 +132,7 @@ fn Game.pass_day(edit self) {
 
 // Runs the job if it's needed. Someone who is already waiting doesn't complain a second time.
 fn Game.attempt(edit self, job: Job, day: Day) {
-  proved require day < @today and every entry in @log { entry.day <= day }
+  proved require @is_during(day)
   spec is_news = job.is_needed_on(day) and not old @can_run(job) and old @open_trouble(job) is none
   claim @troubles.size == old @troubles.size + if is_news { 1 } else { 0 }
   claim if is_news {
@@ -133,6 +151,7 @@ fn Game.attempt(edit self, job: Job, day: Day) {
 // Someone who is waiting tries again each day, and looks for another way once their patience ends.
 fn Game.follow_up(edit self, at: Size, day: Day) {
   require at < @troubles.size
+  proved require @is_during(day) and not @has_failed_on(@troubles[at].symptom.job, day)
 
   job = @troubles[at].symptom.job
   if @can_run(job) {
@@ -144,6 +163,8 @@ fn Game.follow_up(edit self, at: Size, day: Day) {
 
 // Returns false if the job's person knows of no way that would work.
 fn Game.work_around(edit self, job: Job, day: Day) -> Bool {
+  proved require @is_during(day) and not @has_failed_on(job, day) and not @can_run(job)
+
   way = choose(@log, @workarounds, job) else return false
   @workarounds.push(Workaround { day, job, way })
   true

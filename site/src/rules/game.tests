@@ -1,5 +1,6 @@
 import ../world/calendar { short_date }
 import ./playing { back_on, finished, off, played, weeks }
+import ./symptoms { Symptom }
 
 fn symptoms_of(game: Game) -> List<Text> {
   game.troubles.map(trouble => "{trouble.symptom.job.name} {short_date(trouble.symptom.day)}")

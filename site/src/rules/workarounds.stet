@@ -78,17 +78,43 @@ pub fn knows_of(workarounds: [Workaround], person: Person, way: Way) -> Bool {
   }
 }
 
+// A printer is no help with a job that needs a clock.
+pub spec fn suits(way: Way, job: Job) -> Bool {
+  match way {
+    :lead(machine) => machine.kind == job.cable.kind()
+    :borrow(other) => other.cable.kind() == job.cable.kind()
+    :by_hand(helper) => helper.knack == job.cable.kind()
+  }
+}
+
 // Lists the ways in which a job could be done, starting with those that ask least of other people.
 fn ways_to_do(job: Job) -> List<Way> {
+  claim every way: Way { result.has(way) == suits(way, job) }
+
   kind = job.cable.kind()
-  leads = Machine.all.filter(machine => machine.kind == kind).map(machine => Way.lead(machine))
-  loans = Job.all.filter(other => other.cable.kind() == kind).map(other => Way.borrow(other))
-  favors = Person.all.filter(person => person.knack == kind).map(person => Way.by_hand(person))
-  leads + loans + favors
+  machines = Machine.all.filter(machine => machine.kind == kind)
+  lenders = Job.all.filter(other => other.cable.kind() == kind)
+  helpers = Person.all.filter(person => person.knack == kind)
+  as_ways(machines, lenders, helpers)
+}
+
+fn as_ways(machines: [Machine], lenders: [Job], helpers: [Person]) -> List<Way> {
+  claim every way: Way {
+    result.has(way) == match way {
+      :lead(machine) => machines.has(machine)
+      :borrow(job) => lenders.has(job)
+      :by_hand(person) => helpers.has(person)
+    }
+  }
+
+  machines.map(machine => Way.lead(machine))
+    + lenders.map(job => Way.borrow(job))
+    + helpers.map(person => Way.by_hand(person))
 }
 
 pub fn choose(log: [Entry], workarounds: [Workaround], job: Job) -> Way? {
   claim if result is some(way) { knows_of(workarounds, job.person, way) and way.works(log) }
+  claim if result is some(way) { suits(way, job) }
 
   // Nobody turns to themselves, or to a stranger whom no friend could have introduced.
   claim if result?.helper() is some(helper) {
