@@ -3,7 +3,10 @@ import ../world/cables { Cable }
 import ../world/calendar { Day, last_day, weeks_in_year }
 import ../world/jobs { Job, jobs_of }
 import ../world/people { Person }
-import ./history { is_called_for, is_traceable, way_on }
+import ./history {
+  could_run_on, log_on, had_occasion, had_tea_on, is_called_for, is_earned, is_traceable,
+  was_worked_around_on, way_on,
+}
 import ./knowledge
 import ./logbook { Entry, Move, Part }
 import ./refusals { Refusal }
@@ -29,7 +32,24 @@ pub type Game {
   claim every trouble in @troubles {
     trouble.symptom.way == way_on(@workarounds, trouble.symptom.job, trouble.symptom.day)
   }
-  claim every made in @workarounds { made.day < @today }
+  // A trouble only ends in the way that its outcome says.
+  claim every trouble in @troubles {
+    if trouble.ending is some(ending) {
+      ending.day < @today and is_earned(ending, trouble.symptom, @log, @workarounds)
+    }
+  }
+  // Someone who's already waiting doesn't complain again.
+  claim every later in 0..@troubles.size {
+    every earlier in 0..later {
+      if @troubles[earlier].symptom.job == @troubles[later].symptom.job {
+        @troubles[earlier].ending is some(ending) and ending.day < @troubles[later].symptom.day
+      }
+    }
+  }
+  // Nobody looks for a workaround except over tea, or after waiting for a fortnight.
+  claim every made in @workarounds {
+    made.day < @today and had_occasion(made.job, made.day, @log, @troubles)
+  }
   // A workaround is only made for a broken job, is of that job's kind, and works on its day.
   claim every i in 0..@workarounds.size { is_called_for(@workarounds[i], @workarounds[..i], @log) }
   // Every workaround uses a person or a machine that its inventor knew at the time.
@@ -59,6 +79,11 @@ pub fn Game.refusal(self, move: Move) -> Refusal? { refusals.refusal(@log, @toda
 
 // Returns the position of the job's trouble that hasn't ended, if it has one.
 pub fn Game.open_trouble(self, job: Job) -> Size? {
+  claim if result is some(at) { at < @troubles.size }
+  claim every at, trouble in @troubles {
+    (result == at) == (trouble.symptom.job == job and trouble.ending is none)
+  }
+
   @troubles.find_last_where(trouble => trouble.symptom.job == job and trouble.ending is none)
 }
 
@@ -99,14 +124,37 @@ spec fn Game.is_during(self, day: Day) -> Bool {
   day == @today - 1 and every entry in @log { entry.day <= day }
 }
 
+// While a day lasts, its history is the game as it stands.
+proof fn day_is_current(game: Game, day: Day) {
+  require game.is_during(day)
+  claim every job: Job {
+    could_run_on(game.log, game.workarounds, job, day) == game.can_run(job)
+  }
+
+  prove log_on(game.log, day) == game.log
+  prove game.workarounds.filter(made => made.day <= day) == game.workarounds
+}
+
 spec fn Game.has_failed_on(self, job: Job, day: Day) -> Bool {
   any trouble in @troubles { trouble.symptom.job == job and trouble.symptom.day == day }
+}
+
+// The job hasn't failed yet that day, and nobody is still waiting for it if tea found a way.
+spec fn Game.awaits_turn(self, job: Job, day: Day) -> Bool {
+  every trouble in @troubles {
+    if trouble.symptom.job == job {
+      trouble.symptom.day < day
+        and if trouble.ending is none { not was_worked_around_on(@workarounds, job, day) }
+    }
+  }
 }
 
 // Over tea, people own up to their troubles, and the technician owns up to any cut that's known to
 // be theirs. Then the two look for a workaround together.
 fn Game.have_tea(edit self, person: Person, day: Day) {
-  proved require @is_during(day) and every trouble in @troubles { trouble.symptom.day < day }
+  proved require @is_during(day) and had_tea_on(@log, person, day)
+  proved require every job: Job { @awaits_turn(job, day) }
+  claim (@today, @log) == old (@today, @log) and every job: Job { @awaits_turn(job, day) }
 
   for job in jobs_of(person) {
     if not knowledge.is_known_broken(self, job) { continue }
@@ -116,14 +164,14 @@ fn Game.have_tea(edit self, person: Person, day: Day) {
 
 // Any tea comes before the day's work.
 fn Game.pass_day(edit self, host: Person?) {
+  proved require if host is some(person) { had_tea_on(@log, person, @today) }
+
   day = @today
   @today += 1
   if host is some(person) { @have_tea(person, day) }
   if day > last_day { return }
   for done, job in Job.all {
-    invariant every trouble in @troubles {
-      trouble.symptom.day < day or Int(trouble.symptom.job) < done
-    }
+    invariant every other: Job { Int(other) < done or @awaits_turn(other, day) }
 
     if @open_trouble(job) is some(at) { @follow_up(at, day) }
     @attempt(job, day)
@@ -140,6 +188,7 @@ fn Game.attempt(edit self, job: Job, day: Day) {
       and (new.symptom.job, new.symptom.day, new.symptom.way) == (job, day, @way_for(job))
   }
 
+  proof day_is_current(self, day)
   if not job.is_needed_on(day) or @open_trouble(job) is not none { return }
   if symptom_on(@log, day, job, @way_for(job)) is some(symptom) {
     @troubles.push(Trouble { symptom })
@@ -151,8 +200,14 @@ fn Game.attempt(edit self, job: Job, day: Day) {
 // Someone who is waiting tries again each day, and looks for another way once their patience ends.
 fn Game.follow_up(edit self, at: Size, day: Day) {
   require at < @troubles.size
-  proved require @is_during(day) and not @has_failed_on(@troubles[at].symptom.job, day)
+  proved require @is_during(day) and @troubles[at].ending is none
+  proved require @awaits_turn(@troubles[at].symptom.job, day)
+  claim (@today, @log) == old (@today, @log)
+  claim every other: Job {
+    if old @awaits_turn(other, day) { @awaits_turn(other, day) }
+  }
 
+  proof day_is_current(self, day)
   job = @troubles[at].symptom.job
   if @can_run(job) {
     @end_trouble(at, day, :mended)
@@ -164,15 +219,29 @@ fn Game.follow_up(edit self, at: Size, day: Day) {
 // Returns false if the job's person knows of no way that would work.
 fn Game.work_around(edit self, job: Job, day: Day) -> Bool {
   proved require @is_during(day) and not @has_failed_on(job, day) and not @can_run(job)
+  proved require had_occasion(job, day, @log, @troubles)
+  claim identical(self, Game { ..old self, workarounds: @workarounds })
+  claim if choose(@log, old @workarounds, job) is some(way) {
+    result and @workarounds == old @workarounds + [Workaround { day, job, way }]
+  } else {
+    not result and @workarounds == old @workarounds
+  }
+
+  claim if result {
+    could_run_on(@log, @workarounds, job, day) and was_worked_around_on(@workarounds, job, day)
+  }
 
   way = choose(@log, @workarounds, job) else return false
   @workarounds.push(Workaround { day, job, way })
+  proof day_is_current(self, day)
   true
 }
 
 // The run that was missed is made up for, unless its moment has passed.
 fn Game.end_trouble(edit self, at: Size, day: Day, outcome: Outcome) {
   require at < @troubles.size
+  proved require @is_during(day) and @troubles[at].ending is none
+  proved require is_earned(Ending { day, outcome }, @troubles[at].symptom, @log, @workarounds)
 
   @troubles[at].ending = Ending { day, outcome }
   if day <= @troubles[at].deadline() { @record_run(@troubles[at].symptom.job, day) }

@@ -2,8 +2,10 @@
 // of this is ever run.
 import ../world/calendar { Day }
 import ../world/jobs { Job }
+import ../world/people { Person }
 import ./logbook { Entry }
 import ./symptoms { Symptom, can_run, is_explained_by }
+import ./troubles { Ending, Trouble }
 import ./workarounds { Way, Workaround, suits, way_for }
 
 // Moves are made first thing in the morning, so this is the log as it stood all that day.
@@ -12,6 +14,23 @@ pub spec fn log_on(log: [Entry], day: Day) -> [Entry] { log.filter(entry => entr
 // This is the workaround that the job had by the end of that day.
 pub spec fn way_on(workarounds: [Workaround], job: Job, day: Day) -> Way? {
   way_for(workarounds.filter(made => made.day <= day), job)
+}
+
+pub spec fn could_run_on(log: [Entry], workarounds: [Workaround], job: Job, day: Day) -> Bool {
+  can_run(log_on(log, day), job, way_on(workarounds, job, day))
+}
+
+pub spec fn had_tea_on(log: [Entry], person: Person, day: Day) -> Bool {
+  any entry in log { entry.day == day and entry.move == :visit(person) }
+}
+
+pub spec fn was_worked_around_on(workarounds: [Workaround], job: Job, day: Day) -> Bool {
+  any made in workarounds { made.job == job and made.day == day }
+}
+
+// The trouble had begun by the end of that day, and hadn't ended.
+pub spec fn was_open_on(trouble: Trouble, day: Int) -> Bool {
+  trouble.symptom.day <= day and if trouble.ending is some(ending) { day < ending.day }
 }
 
 // The symptom is explained by exactly the entries that are dated on or before its day.
@@ -26,4 +45,27 @@ pub spec fn is_called_for(made: Workaround, earlier: [Workaround], log: [Entry])
   not can_run(log_on(log, made.day), made.job, way_for(earlier, made.job))
     and suits(made.way, made.job)
     and made.way.works(log_on(log, made.day))
+}
+
+// The job's person had tea that day, or else had been waiting for a fortnight.
+pub spec fn had_occasion(job: Job, day: Day, log: [Entry], troubles: [Trouble]) -> Bool {
+  had_tea_on(log, job.person, day) or any trouble in troubles {
+    trouble.symptom.job == job and day >= trouble.symptom.day + 14 and was_open_on(trouble, day - 1)
+  }
+}
+
+// A trouble is mended only when its job runs, helped only over tea, and coped with only after the
+// fortnight. The last two take a workaround of that day.
+pub spec fn is_earned(
+  ending: Ending,
+  symptom: Symptom,
+  log: [Entry],
+  workarounds: [Workaround],
+) -> Bool {
+  (job, day) = (symptom.job, ending.day)
+  symptom.day < day
+    and could_run_on(log, workarounds, job, day)
+    and was_worked_around_on(workarounds, job, day) == (ending.outcome != :mended)
+    and (if ending.outcome == :helped { had_tea_on(log, job.person, day) })
+    and (if ending.outcome == :coped { day >= symptom.day + 14 })
 }
