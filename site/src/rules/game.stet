@@ -121,7 +121,7 @@ pub fn replay(moves: [Move]) -> Game {
 
 // The day's work has begun, and no move has been made since.
 spec fn Game.is_during(self, day: Day) -> Bool {
-  day == @today - 1 and every entry in @log { entry.day <= day }
+  day == @today - 1 and day < 7 * weeks_in_year and every entry in @log { entry.day <= day }
 }
 
 // While a day lasts, its history is the game as it stands.
@@ -164,7 +164,7 @@ fn Game.have_tea(edit self, person: Person, day: Day) {
 
 // Any tea comes before the day's work.
 fn Game.pass_day(edit self, host: Person?) {
-  proved require if host is some(person) { had_tea_on(@log, person, @today) }
+  proved require if host is some(person) { not @is_over() and had_tea_on(@log, person, @today) }
 
   day = @today
   @today += 1

@@ -1,6 +1,6 @@
 // What has to be true of a year's history. The claims on Game are written in these terms, and none
 // of this is ever run.
-import ../world/calendar { Day }
+import ../world/calendar { Day, weeks_in_year }
 import ../world/jobs { Job }
 import ../world/people { Person }
 import ./logbook { Entry }
@@ -63,7 +63,7 @@ pub spec fn is_earned(
   workarounds: [Workaround],
 ) -> Bool {
   (job, day) = (symptom.job, ending.day)
-  symptom.day < day
+  symptom.day < day < 7 * weeks_in_year
     and could_run_on(log, workarounds, job, day)
     and was_worked_around_on(workarounds, job, day) == (ending.outcome != :mended)
     and (if ending.outcome == :helped { had_tea_on(log, job.person, day) })

@@ -1,12 +1,12 @@
 // A symptom is what the technician's cuts look like from upstairs: a complaint, or a silence.
-import ../world/calendar { Day }
+import ../world/calendar { DatedDay, Day }
 import ../world/jobs { Job }
 import ./logbook { Entry, Part }
 import ./wiring { chain, is_standing_cut }
 import ./workarounds { Way }
 
 pub data Symptom {
-  day: Day,
+  day: DatedDay,
   job: Job,
   way: Way?,           // The workaround that the job had, which was broken too.
   log_size: Size,      // How many entries the log had that day.

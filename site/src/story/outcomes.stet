@@ -70,6 +70,9 @@ fn thanks_in_words(person: Person, name: Str) -> Text {
 }
 
 pub fn outcome_in_words(game: Game, trouble: Trouble) -> Text {
+  require game.troubles.has(trouble)
+  claim never panics
+
   job = trouble.symptom.job
   ending = trouble.ending else return wait_in_words(game, trouble)
   date = short_date(ending.day)

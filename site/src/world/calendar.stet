@@ -84,7 +84,7 @@ pub fn Schedule.in_words(self) -> Text {
 }
 
 // Gives a date such as "Mon 4 Jan", with its year if that isn't 1999.
-pub fn short_date(day: Day) -> Text {
+pub fn short_date(day: DatedDay) -> Text {
   found = date(day)
   text = "{weekday_of(day).title.first_bytes(3)} {found.day} {month_of(day).title.first_bytes(3)}"
   if found.year == 1999 { text } else { "{text} {found.year}" }
