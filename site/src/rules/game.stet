@@ -4,8 +4,8 @@ import ../world/calendar { Day, last_day, weeks_in_year }
 import ../world/jobs { Job, jobs_of }
 import ../world/people { Person }
 import ./history {
-  could_run_on, log_on, had_occasion, had_tea_on, is_called_for, is_earned, is_traceable,
-  was_worked_around_on, way_on,
+  could_run_on, had_occasion, had_tea_on, is_called_for, is_earned, is_traceable, log_on,
+  was_waited_for_on, was_worked_around_on, way_on,
 }
 import ./knowledge
 import ./logbook { Entry, Move, Part }
@@ -14,6 +14,8 @@ import ./symptoms { can_run, symptom_on }
 import ./troubles { Ending, Outcome, Trouble }
 import ./wiring
 import ./workarounds { Way, Workaround, choose, knows_of, way_for }
+
+part mid_day
 
 pub type Game {
   pub readonly today: Day = 0,  // This day's work hasn't begun yet.
@@ -87,10 +89,30 @@ pub fn Game.open_trouble(self, job: Job) -> Size? {
   @troubles.find_last_where(trouble => trouble.symptom.job == job and trouble.ending is none)
 }
 
+// If the job could run that day, nobody was left waiting for it, and if it was needed and couldn't,
+// somebody was.
+spec fn Game.was_settled(self, job: Job, day: Day) -> Bool {
+  if could_run_on(@log, @workarounds, job, day) {
+    not was_waited_for_on(@troubles, job, day)
+  } else {
+    was_waited_for_on(@troubles, job, day) or not job.is_needed_on(day)
+  }
+}
+
+// This isn't a claim on Game, since it doesn't hold partway through a day.
+spec fn Game.has_missed_nothing(self) -> Bool {
+  every job: Job {
+    every day: Day {
+      if day < @today and day <= last_day { @was_settled(job, day) }
+    }
+  }
+}
+
 // Makes a move, and lets the time that it takes go by. Returns false if the move is refused.
 pub fn Game.play(edit self, move: Move) -> Bool {
   claim result == (old @refusal(move) is none)
   claim if not result { identical(self, old self) }
+  claim if old @has_missed_nothing() { @has_missed_nothing() }
 
   // The log is only ever added to, and every move but a wait goes in it under its own date.
   claim if result and move != :wait {
@@ -102,6 +124,8 @@ pub fn Game.play(edit self, move: Move) -> Bool {
   if @refusal(move) is not none { return false }
   if move != :wait { @log.push(Entry { day: @today, move }) }
   for passed in 0..7 * move.weeks() {
+    invariant if old @has_missed_nothing() { @has_missed_nothing() }
+
     @pass_day(if passed == 0 and move is :visit(person) { person } else { none })
   }
 
@@ -110,6 +134,8 @@ pub fn Game.play(edit self, move: Move) -> Bool {
 
 // Moves that are refused are skipped, since saved ones may come from two tabs at once.
 pub fn replay(moves: [Move]) -> Game {
+  claim result.has_missed_nothing()
+
   // No save can hang or crash the game, whatever moves it holds.
   claim terminates
   claim never panics
@@ -119,42 +145,13 @@ pub fn replay(moves: [Move]) -> Game {
   game
 }
 
-// The day's work has begun, and no move has been made since.
-spec fn Game.is_during(self, day: Day) -> Bool {
-  day == @today - 1 and day < 7 * weeks_in_year and every entry in @log { entry.day <= day }
-}
-
-// While a day lasts, its history is the game as it stands.
-proof fn day_is_current(game: Game, day: Day) {
-  require game.is_during(day)
-  claim every job: Job {
-    could_run_on(game.log, game.workarounds, job, day) == game.can_run(job)
-  }
-
-  prove log_on(game.log, day) == game.log
-  prove game.workarounds.filter(made => made.day <= day) == game.workarounds
-}
-
-spec fn Game.has_failed_on(self, job: Job, day: Day) -> Bool {
-  any trouble in @troubles { trouble.symptom.job == job and trouble.symptom.day == day }
-}
-
-// The job hasn't failed yet that day, and nobody is still waiting for it if tea found a way.
-spec fn Game.awaits_turn(self, job: Job, day: Day) -> Bool {
-  every trouble in @troubles {
-    if trouble.symptom.job == job {
-      trouble.symptom.day < day
-        and if trouble.ending is none { not was_worked_around_on(@workarounds, job, day) }
-    }
-  }
-}
-
 // Over tea, people own up to their troubles, and the technician owns up to any cut that's known to
 // be theirs. Then the two look for a workaround together.
 fn Game.have_tea(edit self, person: Person, day: Day) {
   proved require @is_during(day) and had_tea_on(@log, person, day)
   proved require every job: Job { @awaits_turn(job, day) }
   claim (@today, @log) == old (@today, @log) and every job: Job { @awaits_turn(job, day) }
+  claim @keeps_the_past(old self, day)
 
   for job in jobs_of(person) {
     if not knowledge.is_known_broken(self, job) { continue }
@@ -165,6 +162,7 @@ fn Game.have_tea(edit self, person: Person, day: Day) {
 // Any tea comes before the day's work.
 fn Game.pass_day(edit self, host: Person?) {
   proved require if host is some(person) { not @is_over() and had_tea_on(@log, person, @today) }
+  claim if old @has_missed_nothing() { @has_missed_nothing() }
 
   day = @today
   @today += 1
@@ -172,8 +170,10 @@ fn Game.pass_day(edit self, host: Person?) {
   if day > last_day { return }
   for done, job in Job.all {
     invariant every other: Job { Int(other) < done or @awaits_turn(other, day) }
+    invariant every other: Job { Int(other) >= done or @was_settled(other, day) }
+    invariant @keeps_the_past(old self, day)
 
-    if @open_trouble(job) is some(at) { @follow_up(at, day) }
+    @follow_up(job, day)
     @attempt(job, day)
   }
 }
@@ -181,6 +181,10 @@ fn Game.pass_day(edit self, host: Person?) {
 // Runs the job if it's needed. Someone who is already waiting doesn't complain a second time.
 fn Game.attempt(edit self, job: Job, day: Day) {
   proved require @is_during(day)
+  proved require @open_trouble(job) is none or not @can_run(job)
+  claim @was_settled(job, day)
+  claim @unsettles_only(old self, job, day)
+
   spec is_news = job.is_needed_on(day) and not old @can_run(job) and old @open_trouble(job) is none
   claim @troubles.size == old @troubles.size + if is_news { 1 } else { 0 }
   claim if is_news {
@@ -198,17 +202,16 @@ fn Game.attempt(edit self, job: Job, day: Day) {
 }
 
 // Someone who is waiting tries again each day, and looks for another way once their patience ends.
-fn Game.follow_up(edit self, at: Size, day: Day) {
-  require at < @troubles.size
-  proved require @is_during(day) and @troubles[at].ending is none
-  proved require @awaits_turn(@troubles[at].symptom.job, day)
-  claim (@today, @log) == old (@today, @log)
+fn Game.follow_up(edit self, job: Job, day: Day) {
+  proved require @is_during(day) and @awaits_turn(job, day)
+  claim @open_trouble(job) is none or not @can_run(job)
+  claim (@today, @log) == old (@today, @log) and @unsettles_only(old self, job, day)
   claim every other: Job {
     if old @awaits_turn(other, day) { @awaits_turn(other, day) }
   }
 
   proof day_is_current(self, day)
-  job = @troubles[at].symptom.job
+  at = @open_trouble(job) else return
   if @can_run(job) {
     @end_trouble(at, day, :mended)
   } else if day >= @troubles[at].deadline() and @work_around(job, day) {
@@ -221,6 +224,7 @@ fn Game.work_around(edit self, job: Job, day: Day) -> Bool {
   proved require @is_during(day) and not @has_failed_on(job, day) and not @can_run(job)
   proved require had_occasion(job, day, @log, @troubles)
   claim identical(self, Game { ..old self, workarounds: @workarounds })
+  claim @unsettles_only(old self, job, day)
   claim if choose(@log, old @workarounds, job) is some(way) {
     result and @workarounds == old @workarounds + [Workaround { day, job, way }]
   } else {
@@ -242,6 +246,7 @@ fn Game.end_trouble(edit self, at: Size, day: Day, outcome: Outcome) {
   require at < @troubles.size
   proved require @is_during(day) and @troubles[at].ending is none
   proved require is_earned(Ending { day, outcome }, @troubles[at].symptom, @log, @workarounds)
+  claim @unsettles_only(old self, old @troubles[at].symptom.job, day)
 
   @troubles[at].ending = Ending { day, outcome }
   if day <= @troubles[at].deadline() { @record_run(@troubles[at].symptom.job, day) }

@@ -69,3 +69,7 @@ pub spec fn is_earned(
     and (if ending.outcome == :helped { had_tea_on(log, job.person, day) })
     and (if ending.outcome == :coped { day >= symptom.day + 14 })
 }
+
+pub spec fn was_waited_for_on(troubles: [Trouble], job: Job, day: Day) -> Bool {
+  any trouble in troubles { trouble.symptom.job == job and was_open_on(trouble, day) }
+}

@@ -1,0 +1,46 @@
+// How a game stands partway through a day. Only the proofs in game.stet use these.
+part of game
+
+// The day's work has begun, and no move has been made since.
+spec fn Game.is_during(self, day: Day) -> Bool {
+  day == @today - 1 and day < 7 * weeks_in_year and every entry in @log { entry.day <= day }
+}
+
+// While a day lasts, its history is the game as it stands.
+proof fn day_is_current(game: Game, day: Day) {
+  require game.is_during(day)
+  claim every job: Job {
+    could_run_on(game.log, game.workarounds, job, day) == game.can_run(job)
+  }
+
+  prove log_on(game.log, day) == game.log
+  prove game.workarounds.filter(made => made.day <= day) == game.workarounds
+}
+
+spec fn Game.has_failed_on(self, job: Job, day: Day) -> Bool {
+  any trouble in @troubles { trouble.symptom.job == job and trouble.symptom.day == day }
+}
+
+// The job hasn't failed yet that day, and nobody is still waiting for it if tea found a way.
+spec fn Game.awaits_turn(self, job: Job, day: Day) -> Bool {
+  every trouble in @troubles {
+    if trouble.symptom.job == job {
+      trouble.symptom.day < day
+        and if trouble.ending is none { not was_worked_around_on(@workarounds, job, day) }
+    }
+  }
+}
+
+spec fn Game.keeps_the_past(self, before: Game, day: Day) -> Bool {
+  every job: Job {
+    every past: Day {
+      if past < day and before.was_settled(job, past) { @was_settled(job, past) }
+    }
+  }
+}
+
+spec fn Game.unsettles_only(self, before: Game, job: Job, day: Day) -> Bool {
+  @keeps_the_past(before, day) and every other: Job {
+    if other != job and before.was_settled(other, day) { @was_settled(other, day) }
+  }
+}
