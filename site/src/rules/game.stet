@@ -13,7 +13,7 @@ import ./refusals { Refusal }
 import ./symptoms { can_run, symptom_on }
 import ./troubles { Ending, Outcome, Trouble }
 import ./wiring
-import ./workarounds { Way, Workaround, choose, knows_of, way_for }
+import ./workarounds { Way, Workaround, choices_only_grow, choose, knows_of, way_for }
 
 part mid_day
 
@@ -108,10 +108,21 @@ spec fn Game.has_missed_nothing(self) -> Bool {
   }
 }
 
+// The job is broken, and its person knows of a way that would work.
+spec fn Game.could_work_around(self, job: Job) -> Bool {
+  not @can_run(job) and choose(@log, @workarounds, job) is not none
+}
+
+spec fn Game.was_helped_with(self, job: Job, day: Day) -> Bool {
+  was_worked_around_on(@workarounds, job, day)
+    and every trouble in @troubles { trouble.symptom.job != job or trouble.ending is not none }
+}
+
 // Makes a move, and lets the time that it takes go by. Returns false if the move is refused.
 pub fn Game.play(edit self, move: Move) -> Bool {
   claim result == (old @refusal(move) is none)
   claim if not result { identical(self, old self) }
+  claim if result { @today == old @today + 7 * move.weeks() }
   claim if old @has_missed_nothing() { @has_missed_nothing() }
 
   // The log is only ever added to, and every move but a wait goes in it under its own date.
@@ -153,10 +164,62 @@ fn Game.have_tea(edit self, person: Person, day: Day) {
   claim (@today, @log) == old (@today, @log) and every job: Job { @awaits_turn(job, day) }
   claim @keeps_the_past(old self, day)
 
-  for job in jobs_of(person) {
-    if not knowledge.is_known_broken(self, job) { continue }
-    if @work_around(job, day) and @open_trouble(job) is some(at) { @end_trouble(at, day, :helped) }
+  // Each job of theirs that's known to be broken gets a workaround, if they know of one.
+  claim every job in jobs_of(person) {
+    if knowledge.knows_far_end(old self, job.cable) and old @could_work_around(job) {
+      @was_helped_with(job, day)
+    }
   }
+
+  // No other job does, since that would give away whose a cable is.
+  claim every made in @workarounds {
+    (old @workarounds).has(made)
+      or (made.job.person == person and knowledge.knows_far_end(old self, made.job.cable))
+  }
+
+  jobs = jobs_of(person)
+  for done, job in jobs {
+    invariant (@today, @log) == old (@today, @log)
+    invariant every cable: Cable {
+      knowledge.knows_far_end(self, cable) == knowledge.knows_far_end(old self, cable)
+    }
+
+    invariant every at, other in jobs {
+      if knowledge.knows_far_end(old self, other.cable) and old @could_work_around(other) {
+        @was_helped_with(other, day) or (at >= done and @could_work_around(other))
+      }
+    }
+
+    @talk_over(job, day)
+  }
+}
+
+fn Game.talk_over(edit self, job: Job, day: Day) {
+  proved require @is_during(day) and had_tea_on(@log, job.person, day)
+  proved require every other: Job { @awaits_turn(other, day) }
+  claim (@today, @log) == old (@today, @log) and every other: Job { @awaits_turn(other, day) }
+  claim @keeps_the_past(old self, day)
+  claim every cable: Cable {
+    knowledge.knows_far_end(self, cable) == knowledge.knows_far_end(old self, cable)
+  }
+
+  claim if knowledge.knows_far_end(old self, job.cable) and old @could_work_around(job) {
+    @was_helped_with(job, day)
+  } else {
+    identical(self, old self)
+  }
+
+  claim every made in @workarounds { (old @workarounds).has(made) or made.job == job }
+  claim every other: Job {
+    if other != job and old @could_work_around(other) { @could_work_around(other) }
+  }
+
+  claim every other: Job {
+    if old @was_helped_with(other, day) { @was_helped_with(other, day) }
+  }
+
+  if not knowledge.is_known_broken(self, job) { return }
+  if @work_around(job, day) and @open_trouble(job) is some(at) { @end_trouble(at, day, :helped) }
 }
 
 // Any tea comes before the day's work.
@@ -205,6 +268,10 @@ fn Game.attempt(edit self, job: Job, day: Day) {
 fn Game.follow_up(edit self, job: Job, day: Day) {
   proved require @is_during(day) and @awaits_turn(job, day)
   claim @open_trouble(job) is none or not @can_run(job)
+  claim if @open_trouble(job) is some(at) and day >= @troubles[at].symptom.day + 14 {
+    not @could_work_around(job)
+  }
+
   claim (@today, @log) == old (@today, @log) and @unsettles_only(old self, job, day)
   claim every other: Job {
     if old @awaits_turn(other, day) { @awaits_turn(other, day) }
@@ -233,6 +300,12 @@ fn Game.work_around(edit self, job: Job, day: Day) -> Bool {
 
   claim if result {
     could_run_on(@log, @workarounds, job, day) and was_worked_around_on(@workarounds, job, day)
+  }
+
+  claim every other: Job {
+    if other != job and old @could_work_around(other) { @could_work_around(other) }
+  } by {
+    choices_only_grow(@log, old @workarounds, @workarounds, other)
   }
 
   way = choose(@log, @workarounds, job) else return false
