@@ -1,8 +1,10 @@
 // How each person feels about the technician when the farewell card goes round.
+import ../world/calendar { Day }
 import ../world/jobs { Job, jobs_of }
-import ../world/machines { quota }
+import ../world/machines { Machine, quota }
 import ../world/people { Person }
 import ./game { Game }
+import ./history { could_run_on }
 import ./knowledge { has_met, has_visited_since }
 import ./troubles { Trouble }
 import ./wiring
@@ -20,6 +22,21 @@ pub fn Regard.was_noticed_in_time(self) -> Bool { self is :fond | :thankful(_) }
 fn still_hurts(game: Game, trouble: Trouble) -> Bool {
   ending = trouble.ending else return true
   ending.outcome == :coped and not has_visited_since(game, trouble.symptom)
+}
+
+// The technician mended it or helped with it, within the fortnight.
+spec fn was_answered_in_time(trouble: Trouble) -> Bool {
+  trouble.ending is some(ending)
+    and ending.outcome != :coped
+    and ending.day <= trouble.symptom.day + 14
+}
+
+// They're still waiting, or they coped alone and the log has no tea with them since the job failed.
+spec fn was_abandoned(game: Game, trouble: Trouble) -> Bool {
+  trouble.ending is none
+    or (trouble.ending?.outcome == :coped and every at in trouble.symptom.log_size..game.log.size {
+      game.log[at].move != :visit(trouble.symptom.job.person)
+    })
 }
 
 pub fn regard(game: Game, person: Person) -> Regard {
@@ -42,6 +59,39 @@ pub fn regard(game: Game, person: Person) -> Regard {
     job.person == person and any trouble in game.troubles { trouble.symptom.job == job }
   }
 
+  spec is_all_working = every job: Job { job.person != person or game.can_run(job) }
+  spec was_troubled = any trouble in game.troubles { trouble.symptom.job.person == person }
+  spec was_never_let_down = every trouble in game.troubles {
+    trouble.symptom.job.person != person or was_answered_in_time(trouble)
+  }
+
+  // An answer in time counts even for a stranger, but a stranger who was never troubled doesn't.
+  claim result.was_noticed_in_time()
+    == (is_all_working and was_never_let_down and (was_troubled or has_met(game, person)))
+
+  // Any one trouble that was abandoned keeps someone from signing, and nothing else does.
+  claim (result is :hurt(_)) == any trouble in game.troubles {
+    trouble.symptom.job.person == person and was_abandoned(game, trouble)
+  }
+
+  // What each person says of the year is true.
+  claim match result {
+    :fond => has_met(game, person)
+    :thankful(job) => job.person == person
+      and not has_met(game, person)
+      and any trouble in game.troubles {
+        trouble.symptom.job == job and trouble.ending?.outcome == :mended
+      }
+    :forgiving(job) => job.person == person and is_all_working and any trouble in game.troubles {
+      trouble.symptom.job == job and not was_answered_in_time(trouble)
+    }
+    :polite => is_all_working and not was_troubled and not has_met(game, person)
+    :unaware(job) => job.person == person and not game.can_run(job)
+    :hurt(job) => any trouble in game.troubles {
+      trouble.symptom.job == job and was_abandoned(game, trouble)
+    }
+  }
+
   theirs = game.troubles.filter(trouble => trouble.symptom.job.person == person)
   if theirs.last_where(trouble => still_hurts(game, trouble)) is some(sore) {
     return :hurt(sore.symptom.job)
@@ -56,7 +106,22 @@ pub fn regard(game: Game, person: Person) -> Regard {
   if theirs.last() is some(mended) { :thankful(mended.symptom.job) } else { :polite }
 }
 
+// Whatever the troubles say, nobody counts as noticed in time who needed a job, and then went
+// without it for more than a fortnight.
+pub proof fn the_noticed_never_went_without(game: Game, job: Job, day: Day) {
+  require game.has_missed_nothing() and day < game.today and job.is_needed_on(day)
+  require regard(game, job.person).was_noticed_in_time()
+  claim any later in day..=day + 14 { could_run_on(game.log, game.workarounds, job, later) }
+}
+
 pub fn noticed_in_time(game: Game) -> List<Person> {
+  claim every person: Person {
+    result.has(person) == (regard(game, person) is :fond | :thankful(_))
+  }
+
+  claim terminates
+  claim never panics
+
   Person.all.filter(person => regard(game, person).was_noticed_in_time())
 }
 
@@ -64,6 +129,11 @@ pub fn noticed_in_time(game: Game) -> List<Person> {
 pub type Quota = met | met_on_paper | missed
 
 pub fn quota_result(game: Game) -> Quota {
+  spec off = Machine.all.count(machine => not wiring.is_on(game.log, machine))
+  claim (result == :met) == (off >= 8)
+  claim (result == :met_on_paper)
+    == (off == 7 and wiring.spared(game.log) is some(machine) and wiring.is_on(game.log, machine))
+
   if wiring.count_off(game.log) >= quota { return :met }
   if wiring.count_retired(game.log) >= quota { :met_on_paper } else { :missed }
 }

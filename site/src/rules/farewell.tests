@@ -1,5 +1,5 @@
 import ../world/cables { link_of }
-import ../world/machines { Kind, Machine }
+import ../world/machines { Kind }
 import ./logbook { Move }
 import ./playing { back_on, careful_plan, finished, off, weeks }
 

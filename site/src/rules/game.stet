@@ -91,7 +91,7 @@ pub fn Game.open_trouble(self, job: Job) -> Size? {
 
 // If the job could run that day, nobody was left waiting for it, and if it was needed and couldn't,
 // somebody was.
-spec fn Game.was_settled(self, job: Job, day: Day) -> Bool {
+pub spec fn Game.was_settled(self, job: Job, day: Day) -> Bool {
   if could_run_on(@log, @workarounds, job, day) {
     not was_waited_for_on(@troubles, job, day)
   } else {
@@ -100,7 +100,7 @@ spec fn Game.was_settled(self, job: Job, day: Day) -> Bool {
 }
 
 // This isn't a claim on Game, since it doesn't hold partway through a day.
-spec fn Game.has_missed_nothing(self) -> Bool {
+pub spec fn Game.has_missed_nothing(self) -> Bool {
   every job: Job {
     every day: Day {
       if day < @today and day <= last_day { @was_settled(job, day) }

@@ -109,5 +109,5 @@ pub fn spared(log: [Entry]) -> Machine? {
 pub fn count_off(log: [Entry]) -> Int { Machine.all.count(machine => not is_on(log, machine)) }
 
 pub fn count_retired(log: [Entry]) -> Int {
-  Machine.all.count(machine => not is_on(log, machine) or spared(log) == machine)
+  count_off(log) + if spared(log) is some(machine) and is_on(log, machine) { 1 } else { 0 }
 }
