@@ -26,6 +26,7 @@ pub type Game {
   pub readonly last_traffic: Map<Cable, Day> = Map(),
 }
   claim every entry in @log { entry.day <= @today }
+  claim wiring.is_sound(@log)
   // Every complaint and silence comes from a real need, and can be traced to the log.
   claim every trouble in @troubles {
     trouble.symptom.day < @today and is_traceable(trouble.symptom, @log)
@@ -133,8 +134,14 @@ pub fn Game.play(edit self, move: Move) -> Bool {
   }
 
   if @refusal(move) is not none { return false }
-  if move != :wait { @log.push(Entry { day: @today, move }) }
+  if move != :wait {
+    entry = Entry { day: @today, move }
+    @log.push(entry)
+    proof refusals.keeps_basement_sound(old @log, @log, entry)
+  }
+
   for passed in 0..7 * move.weeks() {
+    invariant @today == old @today + passed
     invariant if old @has_missed_nothing() { @has_missed_nothing() }
 
     @pass_day(if passed == 0 and move is :visit(person) { person } else { none })
@@ -225,6 +232,7 @@ fn Game.talk_over(edit self, job: Job, day: Day) {
 // Any tea comes before the day's work.
 fn Game.pass_day(edit self, host: Person?) {
   proved require if host is some(person) { not @is_over() and had_tea_on(@log, person, @today) }
+  claim @today == old @today + 1 and @log == old @log
   claim if old @has_missed_nothing() { @has_missed_nothing() }
 
   day = @today

@@ -15,7 +15,31 @@ pub table Refusal | text: Str {
   under_sheet     | "Take the dust sheet off first."
 }
 
+spec fn has_room_for(log: [Entry], machine: Machine, cable: Cable) -> Bool {
+  machine.kind == cable.kind() and wiring.free_sockets(log, machine) > 0
+}
+
+spec fn makes_sense(log: [Entry], move: Move) -> Bool {
+  match move {
+    :disconnect(:machine(machine)) | :spare(machine) =>
+      wiring.is_on(log, machine) and wiring.spared(log) != machine
+    :disconnect(:cable(cable)) => wiring.is_plugged_in(log, cable)
+    :reconnect(:machine(machine)) => not wiring.is_on(log, machine)
+    :reconnect(:cable(cable)) => not wiring.is_plugged_in(log, cable)
+      and has_room_for(log, wiring.machine_of(log, cable), cable)
+    :reroute(cable, machine) => machine != wiring.machine_of(log, cable)
+      and wiring.is_on(log, machine)
+      and has_room_for(log, machine, cable)
+    :uncover => wiring.spared(log) is not none
+    :trace(cable) => cable.serves is none and every entry in log { entry.move != move }
+    :visit(_) | :wait => true
+  }
+}
+
 pub fn refusal(log: [Entry], today: Day, move: Move) -> Refusal? {
+  // A move is allowed exactly when it makes sense, and begins and ends within the 52 weeks.
+  claim (result is none) == (makes_sense(log, move) and today / 7 + max(move.weeks(), 1) <= 52)
+
   weeks_left = weeks_in_year - today / 7
   if weeks_left <= 0 { return :year_is_over }
   if move.weeks() > weeks_left { return :no_time }
@@ -47,4 +71,16 @@ fn misfit(log: [Entry], cable: Cable, machine: Machine) -> Refusal? {
   if cable.kind() != machine.kind { return :wrong_kind }
   if wiring.free_sockets(log, machine) <= 0 { return :no_socket }
   none
+}
+
+// No allowed move overfills a machine, or leaves one switched off under the dust sheet.
+pub proof fn keeps_basement_sound(before: [Entry], after: [Entry], entry: Entry) {
+  require after == before + [entry] and refusal(before, entry.day, entry.move) is none
+  require wiring.is_sound(before)
+  claim wiring.is_sound(after)
+
+  wiring.follows_the_log(before, after, entry)
+  prove every machine: Machine { wiring.free_sockets(after, machine) >= 0 } by {
+    wiring.fills_one_socket(before, after, entry, machine)
+  }
 }

@@ -35,12 +35,16 @@ pub fn machine_of(log: [Entry], cable: Cable) -> Machine {
   if latest?.move is some(:reroute(_, machine)) { machine } else { cable.first_machine }
 }
 
+fn is_in(log: [Entry], cable: Cable, machine: Machine) -> Bool {
+  machine_of(log, cable) == machine and is_plugged_in(log, cable)
+}
+
 pub fn plugged_into(log: [Entry], machine: Machine) -> List<Cable> {
-  Cable.all.filter(cable => machine_of(log, cable) == machine and is_plugged_in(log, cable))
+  Cable.all.filter(cable => is_in(log, cable, machine))
 }
 
 pub fn free_sockets(log: [Entry], machine: Machine) -> Int {
-  machine.sockets - plugged_into(log, machine).size
+  machine.sockets - Cable.all.count(cable => is_in(log, cable, machine))
 }
 
 // A chain has at most this many parts after this one.
@@ -110,4 +114,67 @@ pub fn count_off(log: [Entry]) -> Int { Machine.all.count(machine => not is_on(l
 
 pub fn count_retired(log: [Entry]) -> Int {
   count_off(log) + if spared(log) is some(machine) and is_on(log, machine) { 1 } else { 0 }
+}
+
+// No machine has more plugs than sockets, and the one under the dust sheet is running.
+pub spec fn is_sound(log: [Entry]) -> Bool {
+  every machine: Machine {
+    free_sockets(log, machine) >= 0 and (spared(log) != machine or is_on(log, machine))
+  }
+}
+
+// An entry changes just the switch, the plug or the sheet that it names.
+pub proof fn follows_the_log(before: [Entry], after: [Entry], entry: Entry) {
+  require after == before + [entry]
+  claim every part: Part {
+    cut_by(after, part) == match entry.move {
+      :disconnect(named) if named == part => some(before.size)
+      :reconnect(named) if named == part => none
+      :reroute(cable, _) if part == :cable(cable) => none
+      else => cut_by(before, part)
+    }
+  }
+
+  claim every cable: Cable {
+    machine_of(after, cable)
+      == if entry.move is :reroute(moved, machine) and moved == cable {
+        machine
+      } else {
+        machine_of(before, cable)
+      }
+  }
+
+  claim spared(after) == match entry.move {
+    :spare(machine) => some(machine)
+    :uncover => none
+    else => spared(before)
+  }
+}
+
+// An entry fills at most one socket, and only in the machine that it plugs a cable into.
+pub proof fn fills_one_socket(before: [Entry], after: [Entry], entry: Entry, machine: Machine) {
+  require after == before + [entry]
+
+  spec is_filled = match entry.move {
+    :reroute(_, target) => target == machine
+    :reconnect(:cable(cable)) => machine_of(before, cable) == machine
+    else => false
+  }
+
+  claim free_sockets(after, machine) >= free_sockets(before, machine) - Int(is_filled)
+
+  follows_the_log(before, after, entry)
+  match entry.move {
+    :reroute(moved, _) | :reconnect(:cable(moved)) | :disconnect(:cable(moved)) => count_differs_at(
+      Cable.all,
+      Int(moved),
+      cable => is_in(before, cable, machine),
+      cable => is_in(after, cable, machine),
+    )
+    else => count_same(
+      Cable.all,
+      cable => is_in(before, cable, machine),
+      cable => is_in(after, cable, machine),
+    )
+  }
 }
