@@ -109,7 +109,7 @@ pub fn PlainYear.play(edit self, move: Move) -> Bool {
   true
 }
 
-fn PlainYear.talk_over(edit self, job: Job) {
+pub fn PlainYear.talk_over(edit self, job: Job) {
   @told_jobs.add(job)
   for at, trouble in @troubles {
     if trouble.symptom.job != job { continue }

@@ -1,4 +1,7 @@
-import ../rules/playing { finished, off, played, weeks }
+import ../rules/game { replay }
+import ../rules/logbook { Move }
+import ../rules/playing { back_on, finished, off, played, weeks }
+import ../rules/random_years { random_year }
 
 fn senders_this_year(game: Game) -> List<Text> {
   inbox(game).filter(message => message.day > 0).map(message => "{message.sender()}")
@@ -15,4 +18,34 @@ test "a memo counts what was retired on its own day" {
   expect bodies.size == 4
   expect bodies[3].contains("see 2 machines retired. Your log shows 1.")
   expect bodies[2].contains("see 4 machines retired. Your log shows 2.")
+}
+
+test "a random year's inbox has one ticket for each complaint, newest first" {
+  game = replay(random_year(each(0..40)))
+  messages = inbox(game)
+  tickets = messages.filter_map(message => message.trouble)
+  complaints = game.troubles.filter(trouble => not trouble.symptom.job.is_quiet())
+  expect tickets.size == complaints.size and complaints.all(trouble => tickets.has(trouble))
+  expect Set.of(messages.map(message => message.id)).size == messages.size
+  expect messages == messages.sorted_by(message => -message.day)
+}
+
+fn thanked_by(moves: [Move]) -> List<Person> {
+  inbox(played(moves))
+    .filter(message => message.reply is not none)
+    .filter_map(message => message.person)
+}
+
+test "only a repair within the fortnight is thanked" {
+  cut = [off(:dot), off(:bertha), off(:caxton)]
+  expect thanked_by(cut + weeks(2) + [back_on(:dot), :wait]) == [:dev]
+  expect thanked_by(cut + weeks(3) + [back_on(:dot), :wait]).is_empty()
+  expect thanked_by([off(:dot), :wait, :visit(:dev)]).is_empty()
+}
+
+test "waiting for mail stops at a complaint, a closed ticket or the year's end, but not at a silence" {
+  expect weeks_until_next(played([off(:pigeon)])) == 12
+  expect weeks_until_next(played([off(:bertha)])) == 4
+  expect weeks_until_next(played([off(:bertha)] + weeks(4))) == 2
+  expect weeks_until_next(played(weeks(49))) == 3
 }

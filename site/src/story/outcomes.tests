@@ -1,4 +1,4 @@
-import ../rules/playing { back_on, off, played, weeks }
+import ../rules/playing { back_on, finished, off, played, weeks }
 
 fn first_outcome(moves: [Move]) -> Text {
   game = played(moves)
@@ -20,4 +20,18 @@ test "the payslips' outcome is told at each stage" {
 test "someone who knows no other way does without" {
   expect first_outcome([off(:pigeon)] + weeks(3))
     == "Stan waited until Mon 18 Jan, and is doing without."
+}
+
+test "each of a job's troubles is told with its own workaround" {
+  game = played([off(:dot)] + weeks(3) + [off(:bertha), :wait, :visit(:dev)])
+  his = game.troubles.filter(trouble => trouble.symptom.job == :labels)
+  expect his.map(trouble => outcome_in_words(game, trouble)) == [
+    "Dev gave up on you, and found another way on Mon 18 Jan. Dev has run a lead down the stairs to BERTHA.",
+    "You found another way together, on Mon 1 Feb. Dev has run a lead down the stairs to CAXTON.",
+  ]
+}
+
+test "a trouble that outlasts the year was never put right" {
+  game = finished([off(:pigeon)])
+  expect outcome_in_words(game, game.troubles[0]) == "It was never put right."
 }
