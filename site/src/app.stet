@@ -15,6 +15,9 @@ import ./upstairs/noticeboard { Noticeboard }
 import ./upstairs/staff { Staff }
 import ./upstairs/trips { TripReport }
 
+// No handler starts the year again without a yes.
+claim before session.start_again() { dialog.confirm returned true }
+
 const side_by_side = [
   Pane { label: "Upstairs", size: 410, least: 320 },
   Pane { label: "Downstairs", least: 480 },

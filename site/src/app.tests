@@ -40,6 +40,23 @@ test "two tabs play the same year" {
   expect second.is_visible("2 of 8 retired") and second.is_visible("51 weeks left")
 }
 
+test "a trouble that's on the screen goes away when another tab starts the year again" {
+  first = resume([off(:dot)] + weeks(3))
+  if each(false, true) {
+    open_app(first, "Staff")
+    first.press_in("Dev", "enter")
+  }
+
+  expect first.has_text(css(".outcome"), "Dev gave up on you")
+  second = open_tab("/")
+  second.click("Menu")
+  second.click("Start the year again")
+  second.click("Back to January")
+  for tab in [first, second] {
+    expect tab.is_visible("52 weeks left") and tab.count(css(".outcome")) == 0
+  }
+}
+
 test "a move that two tabs saved at the same moment is made once" {
   tab = resume([:trace(:tax), :trace(:tax), :reroute(:menu, :bertha), :reroute(:labels, :bertha)])
   expect tab.is_visible("48 weeks left")

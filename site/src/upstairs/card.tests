@@ -1,6 +1,6 @@
 import test_tabs { BrowserTab, css }
 import ../rules/logbook { Move }
-import ../rules/playing { careful_plan, off, weeks }
+import ../rules/playing { back_on, careful_plan, off, weeks }
 import ../steps { clock_in, have_tea, resume }
 
 with test_tabs
@@ -50,4 +50,28 @@ test "tea in the last week is told before the card opens, and counts" {
   expect tab.is_visible("You noticed 1 of 12 people in time.")
   expect tab.has_text(css(".signatures .director"), "Eight, on paper.")
   expect tab.is_visible("7 machines off")
+}
+
+test "the card tells a stranger's thanks from a late pardon, and from never having met" {
+  tab = resume(
+    [off(:pigeon), off(:temp2), :wait, back_on(:temp2)] + weeks(8) + [back_on(:pigeon)] + weeks(43)
+  )
+  expect written_by(tab, "joyce") == [
+    "We never did meet, but I'm told it was you who rescued the birthday list. Thank you.",
+    "Joyce",
+    "Noticed in time",
+  ]
+  expect written_by(tab, "stan") == [
+    "I thought nobody was coming, and then you did. We'll say no more about the rain forecast.",
+    "Stan",
+    "Noticed late",
+  ]
+  expect written_by(tab, "finch") == ["Regards.", "Mr Finch", "You never met"]
+  expect tab.is_visible("You noticed 1 of 12 people in time.")
+}
+
+test "the director is only pleased when eight are really off" {
+  tab = resume(careful_plan() + [:uncover, off(:tock)] + weeks(38))
+  expect tab.has_text(css(".signatures .director"), "Half the basement, as asked.")
+  expect tab.is_visible("8 machines off")
 }
