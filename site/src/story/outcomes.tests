@@ -22,6 +22,10 @@ test "someone who knows no other way does without" {
     == "Stan waited until Mon 18 Jan, and is doing without."
 }
 
+test "on the morning of the fortnight's last day, someone is still waiting" {
+  expect first_outcome([off(:pigeon)] + weeks(2)).starts_with("Stan will wait until Mon 18 Jan.")
+}
+
 test "each of a job's troubles is told with its own workaround" {
   game = played([off(:dot)] + weeks(3) + [off(:bertha), :wait, :visit(:dev)])
   his = game.troubles.filter(trouble => trouble.symptom.job == :labels)
