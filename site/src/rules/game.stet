@@ -285,7 +285,6 @@ fn Game.follow_up(edit self, job: Job, day: Day) {
     if old @awaits_turn(other, day) { @awaits_turn(other, day) }
   }
 
-  proof day_is_current(self, day)
   at = @open_trouble(job) else return
   if @can_run(job) {
     @end_trouble(at, day, :mended)

@@ -140,10 +140,6 @@ pub proof fn choices_only_grow(log: [Entry], before: [Workaround], after: [Worka
   require every made in before { after.has(made) }
   claim if choose(log, before, job) is not none { choose(log, after, job) is not none }
 
-  prove every friend: Person {
-    if are_friends(before, job.person, friend) { are_friends(after, job.person, friend) }
-  }
-
   if choose(log, before, job) is some(way) {
     prove knows_of(after, job.person, way) and ways_to_do(job).has(way)
   }
