@@ -23,11 +23,19 @@ spec fn breaks_chain(log: [Entry], at: Int, start: Part?) -> Bool {
   start is some(first) and any part in chain(log, first) { is_standing_cut(log, at, part) }
 }
 
-// The job was needed and couldn't run, and each of its causes really broke something that it used.
+spec fn blames_every_cut(symptom: Symptom, log: [Entry], start: Part?) -> Bool {
+  if start is some(first) {
+    every at in wiring.cuts_in_chain(log, first) { symptom.causes.has(at) }
+  }
+}
+
+// The job was needed and couldn't run, and its causes are just the cuts that broke what it used.
 pub spec fn is_explained_by(symptom: Symptom, log: [Entry]) -> Bool {
   symptom.job.is_needed_on(symptom.day)
     and not can_run(log, symptom.job, symptom.way)
     and not symptom.causes.is_empty()
+    and blames_every_cut(symptom, log, Part.cable(symptom.job.cable))
+    and blames_every_cut(symptom, log, symptom.way?.start())
     and every at in symptom.causes {
       breaks_chain(log, at, Part.cable(symptom.job.cable))
         or breaks_chain(log, at, symptom.way?.start())
