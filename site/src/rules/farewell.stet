@@ -94,6 +94,8 @@ pub fn regard(game: Game, person: Person) -> Regard {
 
   theirs = game.troubles.filter(trouble => trouble.symptom.job.person == person)
   if theirs.last_where(trouble => still_hurts(game, trouble)) is some(sore) {
+    // Naming the trouble that hurts saves the prover a long search.
+    prove game.troubles.has(sore) and was_abandoned(game, sore)
     return :hurt(sore.symptom.job)
   }
 
