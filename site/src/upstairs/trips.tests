@@ -1,5 +1,6 @@
-import test_tabs { css }
-import ../steps { clock_in }
+import test_tabs { css, open_tab }
+import ../rules/playing { off }
+import ../steps { clock_in, have_tea, resume }
 
 with test_tabs
 
@@ -22,4 +23,11 @@ test "a dead end is crossed out, even if the page is reloaded in the middle of t
   expect tab.texts(css(".finding")) == ["It goes to nobody."]
   tab.reload()
   expect tab.texts(css(".dead-end")) == ["11"] and tab.count(css(".owner")) == 0
+}
+
+test "a tea is told even though the help desk is open in another tab" {
+  tab = resume([off(:dot), :wait])
+  _ = open_tab("/")
+  expect have_tea(tab, "Dev")
+    == ["You find another way for the parcel labels. Dev has run a lead down the stairs to BERTHA."]
 }
