@@ -1,6 +1,6 @@
 import test_tabs { css, open_tab }
 import ../rules/playing { off }
-import ../steps { clock_in, have_tea, resume }
+import ../steps { clock_in, have_tea, open_app, pass_weeks, resume, switch_off }
 
 with test_tabs
 
@@ -30,4 +30,35 @@ test "a tea is told even though the help desk is open in another tab" {
   _ = open_tab("/")
   expect have_tea(tab, "Dev")
     == ["You find another way for the parcel labels. Dev has run a lead down the stairs to BERTHA."]
+}
+
+test "a trip's report stays as it was until it's closed, whatever another tab saves" {
+  tab = resume([off(:dot), off(:hermes), :wait])
+  if each(true, false) {
+    open_app(tab, "Staff")
+    tab.press_in("Bea", "enter")
+    tab.click("Go up for tea (1 week)")
+  } else {
+    tab.press_in("Cable 4", "enter")
+    tab.click("Trace upstairs (2 weeks)")
+  }
+
+  report = tab.texts(css(".trip p"))
+  expect not report.is_empty()
+
+  other = open_tab("/")
+  other.click(css(".subject", text: "Gerald is sulking"))
+  expect tab.texts(css(".trip p")) == report
+  switch_off(other, "BERTHA")
+  pass_weeks(other, 3)
+  expect tab.texts(css(".trip p")) == report
+  _ = have_tea(other, "Bea")
+  expect tab.texts(css(".trip p")) == report
+  other.click("Menu")
+  other.click("Start the year again")
+  other.click("Back to January")
+  expect tab.texts(css(".trip p")) == report
+
+  tab.click("Back downstairs")
+  expect tab.count(css(".trip")) == 0 and tab.is_visible("52 weeks left")
 }
