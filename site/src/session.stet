@@ -8,7 +8,7 @@ import ./story/mail { Message }
 data Saved { moves: List<Move> = [], opened: List<Text> = [] }
 Saved is Json
 
-live saved = storage.slot("year", Saved {}, on.outside_change: end_trip())
+live saved = storage.slot("year", Saved {})
 live moves = @saved.value.moves
 pub live year: Game = replay(@moves)
 pub live inbox: List<Message> = mail.inbox(@year)
@@ -18,7 +18,8 @@ pub live unread: List<Text> = @inbox
   .filter(message => message.day >= 0 and not @saved.value.opened.has(message.id))
   .map(message => message.id)
 
-pub data Trip { move: Move, before: Game }
+// A trip keeps all that its report needs, since another tab may change the year while it's read.
+pub data Trip { move: Move, before: Game, after: Game }
 
 // This is the trip upstairs that's being told in a dialog.
 pub var trip: Trip? = none
@@ -26,8 +27,9 @@ pub var trip: Trip? = none
 pub fn end_trip() { @trip = none }
 
 pub fn play(move: Move) {
-  if @year.refusal(move) is not none { return }
-  if move is :trace(_) | :visit(_) { @trip = Trip { move, before: @year } }
+  var after = copy @year
+  if not after.play(move) { return }
+  if move is :trace(_) | :visit(_) { @trip = Trip { move, before: @year, after } }
   @saved.change(it => it.moves.push(move))
 }
 

@@ -17,22 +17,24 @@ pub view TripReport(trip: session.Trip) {
   <dialog.AlertDialog class="bare" aria-label="A trip upstairs" on.close={session.end_trip()}>
     <Frame title="A trip upstairs">
       <div class="trip">
-        if trip.move is :trace(cable) { <FarEnd cable={cable}/> }
-        if trip.move is :visit(person) { <Tea person={person} before={trip.before}/> }
+        if trip.move is :trace(cable) { <FarEnd cable={cable} after={trip.after}/> }
+        if trip.move is :visit(person) {
+          <Tea person={person} before={trip.before} after={trip.after}/>
+        }
         <button class="primary" on.click={session.end_trip()}>"Back downstairs"</button>
       </div>
     </Frame>
   </dialog.AlertDialog>
 }
 
-view FarEnd(cable: Cable) {
+view FarEnd(cable: Cable, after: Game) {
   if job_on(cable) is some(job) { <Portrait person={job.person} size={104}/> } else { <Cobweb/> }
   <h3>"You follow cable {cable.number()}"</h3>
   <p class="tale">{far_end(cable)}</p>
-  <p class="finding">{findings.purpose(session.year, cable)}</p>
+  <p class="finding">{findings.purpose(after, cable)}</p>
 }
 
-view Tea(person: Person, before: Game) {
+view Tea(person: Person, before: Game, after: Game) {
   <Portrait person={person} size={104}/>
   <h3>"Tea with {person.title}"</h3>
   <p class="tale">
@@ -42,7 +44,7 @@ view Tea(person: Person, before: Game) {
       "“{tea.small_talk(person)}”"
     }
   </p>
-  for i, line in tea.news(before, session.year, person) key i { <p class="finding">{line}</p> }
+  for i, line in tea.news(before, after, person) key i { <p class="finding">{line}</p> }
 }
 
 view Cobweb() {
