@@ -1,6 +1,6 @@
-import test_tabs { css }
+import test_tabs { css, open_tab }
 import ../rules/playing { off, weeks }
-import ../steps { clock_in, resume, pass_weeks, switch_off }
+import ../steps { clock_in, open_app, resume, pass_weeks, switch_off }
 
 with test_tabs
 
@@ -58,4 +58,16 @@ test "an ignored ticket closes without thanks, and comes back when its workaroun
     "No. 1, Mon 4 Jan, 21 days before: Switched off DOT",
     "No. 2, Mon 25 Jan, that morning: Switched off MOTHER",
   ]
+}
+
+test "a tab in the background reads no mail until it's brought forward" {
+  tab = resume([off(:dot)])
+  behind = open_tab("/")
+  behind.hide()
+  open_app(tab, "Noticeboard")
+  pass_weeks(tab, 1)
+  expect tab.texts(css(".count")) == ["1 unread"]
+
+  behind.show()
+  expect behind.texts(css(".letter h3")) == ["Gerald is sulking"] and tab.count(css(".count")) == 0
 }
