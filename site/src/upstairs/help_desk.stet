@@ -1,5 +1,6 @@
 // The help desk's list of messages, and the one that's open.
 import icons { Icon }
+import tab
 import ../session
 import ../story/mail { Message }
 import ../world/calendar { short_date }
@@ -40,7 +41,7 @@ view Mailbox(newest: Message) {
 
 view Letter(message: Message) {
   task mark_read {
-    run while session.unread.has(message.id)
+    run while tab.visible and session.unread.has(message.id)
 
     session.mark_read(message.id)
   }
