@@ -100,3 +100,11 @@ test "the quota's meter tells a spared machine from those that are off" {
   tab = resume([off(:telex), off(:dot), :spare(:tock)])
   expect (tab.count(css(".quota .filled")), tab.count(css(".quota .fudged"))) == (2, 1)
 }
+
+test "Escape puts the chosen part down, and brings back the hints" {
+  tab = clock_in()
+  tab.press_in("DOT", "enter")
+  expect not tab.is_visible("A lamp lights")
+  tab.press("escape")
+  expect tab.is_visible("A lamp lights") and tab.count(css(".dimmed")) == 0
+}
