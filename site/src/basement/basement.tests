@@ -1,6 +1,8 @@
 import test_tabs { css }
 import ../rules/playing { off }
 import ../steps { clock_in, resume, pass_weeks, switch_off }
+import ../world/cables { Cable }
+import ../world/machines { Machine }
 
 with test_tabs
 
@@ -107,4 +109,17 @@ test "Escape puts the chosen part down, and brings back the hints" {
   expect not tab.is_visible("A lamp lights")
   tab.press("escape")
   expect tab.is_visible("A lamp lights") and tab.count(css(".dimmed")) == 0
+}
+
+test "the keyboard can make every choice that the pointer can, which is any part or none" {
+  set_time_limit(120s)
+  tab = clock_in()
+  key = each("enter", "space")
+  for title in Cable.all.map(cable => cable.title()) + Machine.all.map(it => "{it.title}") {
+    tab.press_in(title, key)
+    expect tab.texts(css(".inspector h3")) == [title]
+    tab.press("escape")
+    expect tab.texts(css(".inspector h3")) == ["Choose a machine or a cable"]
+    expect tab.count(css(".dimmed")) == 0 and tab.is_focused(title)
+  }
 }
