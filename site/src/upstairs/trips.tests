@@ -62,3 +62,12 @@ test "a trip's report stays as it was until it's closed, whatever another tab sa
   tab.click("Back downstairs")
   expect tab.count(css(".trip")) == 0 and tab.is_visible("52 weeks left")
 }
+
+test "a hooter that's cut off doesn't sound when you trace it" {
+  tab = resume([off(:big_ben)])
+  tab.press_in("Cable 15", "enter")
+  tab.click("Trace upstairs (2 weeks)")
+  expect tab.texts(css(".tale")) == [
+    "It ends at the factory hooter. Colin is looking from it to his watch, and back. Nothing is getting through.",
+  ]
+}
