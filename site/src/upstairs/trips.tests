@@ -71,3 +71,23 @@ test "a hooter that's cut off doesn't sound when you trace it" {
     "It ends at the factory hooter. Colin is looking from it to his watch, and back. Nothing is getting through.",
   ]
 }
+
+test "a far end is told as dead exactly when its chain is cut, on the trip and afterward" {
+  set_time_limit(120s)
+  tab = resume([off(:gossip), :disconnect(:cable(:bertha_link)), :disconnect(:cable(:forecast))])
+  for number in 1..=24 {
+    tab.press_in("Cable {number}", "enter")
+    var tales = List<Text>()
+    if tab.is_visible("Trace upstairs (2 weeks)") {
+      tab.click("Trace upstairs (2 weeks)")
+      tales = tab.texts(css(".tale"))
+      tab.click("Back downstairs")
+    }
+
+    // Maureen complains before her turn, so there's no trip for cable 4.
+    tales.append(tab.texts(css(".inspector p.muted")))
+    expect tales.size == if number == 4 { 1 } else { 2 }
+    is_cut = number is 4 | 11 | 14 | 19 | 20
+    expect tales.all(tale => tale.ends_with("Nothing is getting through.") == is_cut)
+  }
+}
