@@ -98,7 +98,7 @@ view CableDetails(cable: Cable) {
     <b>{findings.purpose(session.year, cable)}</b>" "
     <span>{findings.last_use(session.year, cable)}</span>
   </p>
-  if cable.goes_upstairs() and @is_known { <p class="muted">{far_end(cable)}</p> }
+  if cable.goes_upstairs() and @is_known { <p class="muted">{far_end(session.year.log, cable)}</p> }
 }
 
 view RerouteMenu(cable: Cable) {

@@ -1,7 +1,22 @@
+// What the technician finds by following a cable upstairs.
+import ../rules/logbook { Entry }
+import ../rules/wiring
 import ../world/cables { Cable }
 
-// What the technician finds by following a cable upstairs.
-pub table far_end(cable: Cable) -> Str {
+pub fn far_end(log: [Entry], cable: Cable) -> Text {
+  if not wiring.is_broken(log, :cable(cable)) { return usual_scene(cable) }
+  "{scene_when_cut(cable)} Nothing is getting through."
+}
+
+// A usual scene that shows the job running needs a row here.
+table scene_when_cut(cable: Cable) -> Str {
+  :orders => "It ends in Export, where Inês is reading an old order aloud in Portuguese, for the pleasure of hearing some."
+  :patterns => "It climbs four floors to the plotter, on which Noor draws next spring, one eighth at a time."
+  :hooter => "It ends at the factory hooter. Colin is looking from it to his watch, and back."
+  else => usual_scene(cable)
+}
+
+table usual_scene(cable: Cable) -> Str {
   :orders         => "It ends in Export, where Inês is reading an order aloud in Portuguese, for the pleasure of hearing some."
   :ovens          => "It drops down behind the canteen ovens. Bea believes that they come on at five because they know her."
   :labels         => "It ends at a label printer in the loading bay. Dev has drawn a face on it, and says good morning to the face."
