@@ -75,3 +75,13 @@ test "it takes nine machines to keep every job on its own cable, which is one to
 
   expect fewest == 9 and quota == 8
 }
+
+test "one tea in time is enough, even if a friend made over the second job helps with the first" {
+  // Colin has no way to sound the hooter until he's friends with Wilf, who knows Kit.
+  rewiring: List<Move> = [
+    :trace(:stocktake), :disconnect(:cable(:stocktake)), :reroute(:guarantees, :squirrel),
+    :disconnect(:cable(:magpie_link)), :reroute(:franking, :cuckoo), off(:tock),
+    :disconnect(:cable(:hooter)),
+  ]
+  expect regard(finished(rewiring + [:wait, Move.visit(:colin)]), :colin) == :fond
+}
