@@ -178,7 +178,12 @@ fn Game.have_tea(edit self, person: Person, day: Day) {
     }
   }
 
-  // No other job does, since that would give away whose a cable is.
+  // They never leave the table knowing of a way for such a job, however they came to hear of it.
+  claim every job in jobs_of(person) {
+    not (knowledge.knows_far_end(self, job.cable) and @could_work_around(job))
+  }
+
+  // No other job gets a workaround, since that would give away whose a cable is.
   claim every made in @workarounds {
     (old @workarounds).has(made)
       or (made.job.person == person and knowledge.knows_far_end(old self, made.job.cable))
