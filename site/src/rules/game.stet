@@ -189,25 +189,33 @@ fn Game.have_tea(edit self, person: Person, day: Day) {
       or (made.job.person == person and knowledge.knows_far_end(old self, made.job.cable))
   }
 
-  jobs = jobs_of(person)
-  for done, job in jobs {
+  // A friend who's made over one job may open a way for a job that had none.
+  var unsolved = jobs_of(person)
+  while unsolved.find_where(job => @can_help_with(job)) is some(at) {
     invariant (@today, @log) == old (@today, @log)
     invariant every cable: Cable {
       knowledge.knows_far_end(self, cable) == knowledge.knows_far_end(old self, cable)
     }
 
-    invariant every at, other in jobs {
+    invariant every other: Job {
       if knowledge.knows_far_end(old self, other.cable) and old @could_work_around(other) {
-        @was_helped_with(other, day) or (at >= done and @could_work_around(other))
+        @was_helped_with(other, day) or @could_work_around(other)
       }
     }
 
-    @talk_over(job, day)
+    invariant every job in unsolved { job.person == person }
+    invariant every job in jobs_of(person) { unsolved.has(job) or @can_run(job) }
+
+    @talk_over(unsolved.remove(at), day)
   }
 }
 
+fn Game.can_help_with(self, job: Job) -> Bool {
+  knowledge.is_known_broken(self, job) and choose(@log, @workarounds, job) is not none
+}
+
 fn Game.talk_over(edit self, job: Job, day: Day) {
-  proved require @is_during(day) and had_tea_on(@log, job.person, day)
+  proved require @is_during(day) and had_tea_on(@log, job.person, day) and @could_work_around(job)
   proved require every other: Job { @awaits_turn(other, day) }
   claim (@today, @log) == old (@today, @log) and every other: Job { @awaits_turn(other, day) }
   claim @keeps_the_past(old self, day)
@@ -215,12 +223,8 @@ fn Game.talk_over(edit self, job: Job, day: Day) {
     knowledge.knows_far_end(self, cable) == knowledge.knows_far_end(old self, cable)
   }
 
-  claim if knowledge.knows_far_end(old self, job.cable) and old @could_work_around(job) {
-    @was_helped_with(job, day)
-  } else {
-    identical(self, old self)
-  }
-
+  claim @was_helped_with(job, day)
+  claim every other: Job { @can_run(other) == (other == job or old @can_run(other)) }
   claim every made in @workarounds { (old @workarounds).has(made) or made.job == job }
   claim every other: Job {
     if other != job and old @could_work_around(other) { @could_work_around(other) }
@@ -230,7 +234,6 @@ fn Game.talk_over(edit self, job: Job, day: Day) {
     if old @was_helped_with(other, day) { @was_helped_with(other, day) }
   }
 
-  if not knowledge.is_known_broken(self, job) { return }
   if @work_around(job, day) and @open_trouble(job) is some(at) { @end_trouble(at, day, :helped) }
 }
 

@@ -83,8 +83,8 @@ pub fn PlainYear.play(edit self, move: Move) -> Bool {
   if not @allows(move) { return false }
   @basement.apply(@log.size, move)
   if move != :wait { @log.push(Entry { day: @today, move }) }
+  if move is :visit(person) { @have_tea(person) }
   for job in Job.all {
-    if move == :visit(job.person) { @talk_over(job) }
     if move == :visit(job.person) or move == :trace(job.cable) { @met.add(job.person) }
   }
 
@@ -109,7 +109,15 @@ pub fn PlainYear.play(edit self, move: Move) -> Bool {
   true
 }
 
-pub fn PlainYear.talk_over(edit self, job: Job) {
+// Going round once for each of their jobs is enough for every new friend to be asked.
+pub fn PlainYear.have_tea(edit self, person: Person) {
+  theirs = Job.all.filter(job => job.person == person)
+  for _ in theirs {
+    for job in theirs { @talk_over(job) }
+  }
+}
+
+fn PlainYear.talk_over(edit self, job: Job) {
   @told_jobs.add(job)
   for at, trouble in @troubles {
     if trouble.symptom.job != job { continue }

@@ -10,10 +10,10 @@ pub fn far_end(log: [Entry], cable: Cable) -> Text {
 
 // A usual scene that shows the job running needs a row here.
 table scene_when_cut(cable: Cable) -> Str {
-  :orders => "It ends in Export, where Inês is reading an old order aloud in Portuguese, for the pleasure of hearing some."
+  :orders   => "It ends in Export, where Inês is reading an old order aloud in Portuguese, for the pleasure of hearing some."
   :patterns => "It climbs four floors to the plotter, on which Noor draws next spring, one eighth at a time."
-  :hooter => "It ends at the factory hooter. Colin is looking from it to his watch, and back."
-  else => usual_scene(cable)
+  :hooter   => "It ends at the factory hooter. Colin is looking from it to his watch, and back."
+  else      => usual_scene(cable)
 }
 
 table usual_scene(cable: Cable) -> Str {

@@ -5,6 +5,25 @@ import ../rules/random_years { random_year }
 import ./outcomes { outcome_in_words }
 
 test "tea takes no credit for a way that someone finds alone later that day" {
+  // Bea makes friends with Noor and then Colin, who so comes to know Stan. Stan has no way to get
+  // the forecast until Colin turns to him, after tea, and introduces Wilf.
+  introductions: List<Move> = [
+    :disconnect(:cable(:menu)), :disconnect(:cable(:payslips)), :wait, :visit(:bea),
+    :reconnect(:cable(:payslips)), :disconnect(:cable(:ovens)), :wait, :visit(:bea),
+  ]
+  cuts: List<Move> = [off(:tock), :disconnect(:cable(:hooter)), off(:pigeon)]
+  before = played(introductions + cuts + weeks(2))
+  after = played(introductions + cuts + weeks(2) + [Move.visit(:stan)])
+  expect news(before, after, :stan) == [
+    "“{confession(:forecast)}”",
+    "Stan knows no other way to manage the rain forecast. You promise to mend it.",
+  ]
+  his = after.troubles.filter(trouble => trouble.symptom.job == :forecast)
+  expect his.map(trouble => outcome_in_words(after, trouble))
+    == ["Stan gave up on you, and found another way on Mon 15 Feb. Stan shares Wilf's phone line."]
+}
+
+test "tea tells of a way that comes from a friend who was made at that tea" {
   // Colin has no way to sound the hooter until he's friends with Wilf, who knows Kit.
   rewiring: List<Move> = [
     :trace(:stocktake), :disconnect(:cable(:stocktake)), :reroute(:guarantees, :squirrel),
@@ -14,11 +33,11 @@ test "tea takes no credit for a way that someone finds alone later that day" {
   before = played(rewiring + weeks(2))
   after = played(rewiring + weeks(2) + [Move.visit(:colin)])
   expect news(before, after, :colin) == [
-    "Colin knows no other way to manage the factory hooter. You promise to mend it.",
+    "You find another way for the factory hooter. Colin shares Kit's timer.",
     "You find another way for the stocktake. Colin shares Wilf's terminal.",
   ]
   expect outcome_in_words(after, after.troubles[1])
-    == "Colin gave up on you, and found another way on Mon 1 Mar. Colin shares Kit's timer."
+    == "You found another way together, on Mon 1 Mar. Colin shares Kit's timer."
 }
 
 test "every tea in a random year confesses just the untold silences, and tells just what it did" {
@@ -34,18 +53,18 @@ test "every tea in a random year confesses just the untold silences, and tells j
   }
 }
 
-fn expected_news(take model: PlainYear, person: Person) -> List<Text> {
-  var lines = List<Text>()
+fn expected_news(model: PlainYear, person: Person) -> List<Text> {
+  var lines = List<Text>(), after = copy model
+  after.have_tea(person)
+  made = after.workarounds[model.workarounds.size..]
   for job in jobs_of(person) {
     if model.unspoken.any(at => model.troubles[at].symptom.job == job) {
       lines.push("“{confession(job)}”")
     }
 
-    made = model.workarounds.size
-    model.talk_over(job)
-    if model.workarounds.get(made) is some(new) {
+    if made.first_where(other => other.job == job) is some(new) {
       lines.push("You find another way for {job.title}. {way_in_words(person, new.way)}")
-    } else if model.known_cables.has(job.cable) and model.is_down(job) {
+    } else if after.known_cables.has(job.cable) and after.is_down(job) {
       lines.push("{person.title} knows no other way to manage {job.title}. You promise to mend it.")
     } else {
       lines.push("{person.title} counts on {job.title}, {job.schedule.in_words()}.")
