@@ -16,7 +16,10 @@ pub table Refusal | text: Str {
 }
 
 spec fn has_room_for(log: [Entry], machine: Machine, cable: Cable) -> Bool {
-  machine.kind == cable.kind() and wiring.free_sockets(log, machine) > 0
+  plugs = Cable.all.count(
+    other => wiring.machine_of(log, other) == machine and wiring.is_plugged_in(log, other)
+  )
+  machine.kind == cable.kind() and plugs < machine.sockets
 }
 
 spec fn makes_sense(log: [Entry], move: Move) -> Bool {

@@ -30,6 +30,7 @@ pub fn is_plugged_in(log: [Entry], cable: Cable) -> Bool { cut_by(log, :cable(ca
 // Returns the machine that the cable is plugged into, or was last pulled out of.
 pub fn machine_of(log: [Entry], cable: Cable) -> Machine {
   claim result.kind == cable.kind()
+  claim if log.is_empty() { result == cable.first_machine }
 
   latest = log.last_where(entry => entry.move is :reroute(moved, _) and moved == cable)
   if latest?.move is some(:reroute(_, machine)) { machine } else { cable.first_machine }
@@ -72,6 +73,19 @@ fn supplier(log: [Entry], part: Part) -> Part? {
 pub fn chain(log: [Entry], start: Part) -> List<Part> {
   claim result.first() == start
   claim every i in 0..result.size { result.get(i + 1) == supplier(log, result[i]) }
+
+  // A cable leads to the machine that it's in now, and a machine to its own link, if it has one.
+  claim every i, part in result {
+    match part {
+      :cable(cable) => result.get(i + 1) == Part.machine(machine_of(log, cable))
+      :machine(machine) => if result.get(i + 1) is some(next) {
+        next is :cable(link) and link.serves == machine
+      } else {
+        every cable: Cable { cable.serves != machine }
+      }
+    }
+  }
+
   claim terminates
   claim never panics
 

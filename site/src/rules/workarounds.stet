@@ -125,6 +125,9 @@ pub fn choose(log: [Entry], workarounds: [Workaround], job: Job) -> Way? {
       })
   }
 
+  // Nobody runs a lead to a machine that they've never seen.
+  claim if result is some(:lead(machine)) { knows_machine(job.person, machine) }
+
   // Nobody goes without while they know of a way that would work.
   claim if result is none {
     every way in ways_to_do(job) {
