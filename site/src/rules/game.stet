@@ -114,9 +114,21 @@ spec fn Game.could_work_around(self, job: Job) -> Bool {
   not @can_run(job) and choose(@log, @workarounds, job) is not none
 }
 
+// The technician has traced the job's cable, or else its person has a failure to tell of.
+spec fn Game.comes_up_at_tea(self, job: Job) -> Bool {
+  knowledge.has_traced(self, job.cable) or any trouble in @troubles { trouble.symptom.job == job }
+}
+
 spec fn Game.was_helped_with(self, job: Job, day: Day) -> Bool {
   was_worked_around_on(@workarounds, job, day)
     and every trouble in @troubles { trouble.symptom.job != job or trouble.ending is not none }
+}
+
+// Someone is still waiting for the job, and by that day had been for a fortnight.
+spec fn Game.is_overdue(self, job: Job, day: Int) -> Bool {
+  any trouble in @troubles {
+    trouble.symptom.job == job and trouble.ending is none and trouble.symptom.day + 14 <= day
+  }
 }
 
 // Makes a move, and lets the time that it takes go by. Returns false if the move is refused.
@@ -133,6 +145,25 @@ pub fn Game.play(edit self, move: Move) -> Bool {
     @log == old @log
   }
 
+  // A tea finds a way for each broken job of theirs that has ever failed or been traced, if they
+  // know of one.
+  claim every job: Job {
+    if result
+        and move == :visit(job.person)
+        and old @comes_up_at_tea(job)
+        and not can_run(@log, job, old @way_for(job))
+        and choose(@log, old @workarounds, job) is not none {
+      was_worked_around_on(@workarounds, job, old @today)
+    }
+  }
+
+  // Nobody waits beyond the fortnight who knew of a way when the move began.
+  claim every job: Job {
+    if old @today <= min(@today - 1, last_day) and @is_overdue(job, min(@today - 1, last_day)) {
+      choose(@log, old @workarounds, job) is none
+    }
+  }
+
   if @refusal(move) is not none { return false }
   if move != :wait {
     entry = Entry { day: @today, move }
@@ -140,9 +171,33 @@ pub fn Game.play(edit self, move: Move) -> Bool {
     proof refusals.keeps_basement_sound(old @log, @log, entry)
   }
 
+  spec start = self
   for passed in 0..7 * move.weeks() {
+    invariant every made in old @workarounds { @workarounds.has(made) }
+    invariant passed > 0 or identical(self, start)
+    invariant every job: Job {
+      if passed > 0
+          and move == :visit(job.person)
+          and start.comes_up_at_tea(job)
+          and start.could_work_around(job) {
+        was_worked_around_on(@workarounds, job, old @today)
+      }
+    }
+
+    invariant every job: Job {
+      if old @today <= min(@today - 1, last_day) and @is_overdue(job, min(@today - 1, last_day)) {
+        choose(@log, old @workarounds, job) is none
+      }
+    }
+
     invariant @today == old @today + passed
     invariant if old @has_missed_nothing() { @has_missed_nothing() }
+
+    prove every job: Job {
+      if choose(@log, @workarounds, job) is none { choose(@log, old @workarounds, job) is none }
+    } by {
+      choices_only_grow(@log, old @workarounds, @workarounds, job)
+    }
 
     @pass_day(if passed == 0 and move is :visit(person) { person } else { none })
   }
@@ -170,6 +225,7 @@ fn Game.have_tea(edit self, person: Person, day: Day) {
   proved require every job: Job { @awaits_turn(job, day) }
   claim (@today, @log) == old (@today, @log) and every job: Job { @awaits_turn(job, day) }
   claim @keeps_the_past(old self, day)
+  claim @is_no_worse_than(old self, day)
 
   // Each job of theirs that's known to be broken gets a workaround, if they know of one.
   claim every job in jobs_of(person) {
@@ -224,6 +280,7 @@ fn Game.talk_over(edit self, job: Job, day: Day) {
   }
 
   claim @was_helped_with(job, day)
+  claim @is_no_worse_than(old self, day)
   claim every other: Job { @can_run(other) == (other == job or old @can_run(other)) }
   claim every made in @workarounds { (old @workarounds).has(made) or made.job == job }
   claim every other: Job {
@@ -239,20 +296,58 @@ fn Game.talk_over(edit self, job: Job, day: Day) {
 
 // Any tea comes before the day's work.
 fn Game.pass_day(edit self, host: Person?) {
+  proved require @weeks_left() >= 0
   proved require if host is some(person) { not @is_over() and had_tea_on(@log, person, @today) }
   claim @today == old @today + 1 and @log == old @log
   claim if old @has_missed_nothing() { @has_missed_nothing() }
+  claim every made in old @workarounds { @workarounds.has(made) }
+  claim every job: Job {
+    if host == job.person and old @comes_up_at_tea(job) and old @could_work_around(job) {
+      was_worked_around_on(@workarounds, job, old @today)
+    }
+  }
+
+  claim if old @today > last_day {
+    host is not none or @troubles == old @troubles
+  } else {
+    every job: Job {
+      if @is_overdue(job, old @today) { choose(@log, old @workarounds, job) is none }
+    }
+  }
 
   day = @today
   @today += 1
-  if host is some(person) { @have_tea(person, day) }
+  prove every job: Job {
+    if host == job.person and old @comes_up_at_tea(job) {
+      jobs_of(job.person).has(job) and knowledge.knows_far_end(self, job.cable)
+    }
+  }
+
+  prove every job: Job { @could_work_around(job) == old @could_work_around(job) }
+  if host is some(person) {
+    @have_tea(person, day)
+    prove every job in jobs_of(person) {
+      if old @comes_up_at_tea(job) and old @could_work_around(job) { @was_helped_with(job, day) }
+    }
+
+    prove every job: Job { job.person != person or jobs_of(person).has(job) }
+  }
+
   if day > last_day { return }
+  spec after_tea = self
   for done, job in Job.all {
     invariant every other: Job { Int(other) < done or @awaits_turn(other, day) }
     invariant every other: Job { Int(other) >= done or @was_settled(other, day) }
     invariant @keeps_the_past(old self, day)
+    invariant @is_no_worse_than(after_tea, day)
+    invariant every other: Job {
+      if Int(other) < done and @is_overdue(other, day) {
+        choose(@log, old @workarounds, other) is none
+      }
+    }
 
     @follow_up(job, day)
+    proof choices_only_grow(@log, old @workarounds, @workarounds, job)
     @attempt(job, day)
   }
 }
@@ -262,6 +357,7 @@ fn Game.attempt(edit self, job: Job, day: Day) {
   proved require @is_during(day)
   proved require @open_trouble(job) is none or not @can_run(job)
   claim @was_settled(job, day)
+  claim @is_no_worse_than(old self, day)
   claim @unsettles_only(old self, job, day)
 
   spec is_news = job.is_needed_on(day) and not old @can_run(job) and old @open_trouble(job) is none
@@ -284,6 +380,7 @@ fn Game.attempt(edit self, job: Job, day: Day) {
 fn Game.follow_up(edit self, job: Job, day: Day) {
   proved require @is_during(day) and @awaits_turn(job, day)
   claim @open_trouble(job) is none or not @can_run(job)
+  claim @is_no_worse_than(old self, day)
   claim if @open_trouble(job) is some(at) and day >= @troubles[at].symptom.day + 14 {
     not @could_work_around(job)
   }

@@ -39,6 +39,13 @@ spec fn Game.keeps_the_past(self, before: Game, day: Day) -> Bool {
   }
 }
 
+// No workaround has been forgotten, and nobody is overdue who wasn't already.
+spec fn Game.is_no_worse_than(self, before: Game, day: Day) -> Bool {
+  (every made in before.workarounds { @workarounds.has(made) }) and every job: Job {
+    if @is_overdue(job, day) { before.is_overdue(job, day) }
+  }
+}
+
 spec fn Game.unsettles_only(self, before: Game, job: Job, day: Day) -> Bool {
   @keeps_the_past(before, day) and every other: Job {
     if other != job and before.was_settled(other, day) { @was_settled(other, day) }
