@@ -307,6 +307,7 @@ fn Game.pass_day(edit self, host: Person?) {
     }
   }
 
+  // Nobody works on the weekend that ends the last week.
   claim if old @today > last_day {
     host is not none or @troubles == old @troubles
   } else {
@@ -403,7 +404,7 @@ fn Game.work_around(edit self, job: Job, day: Day) -> Bool {
   proved require @is_during(day) and not @has_failed_on(job, day) and not @can_run(job)
   proved require had_occasion(job, day, @log, @troubles)
   claim identical(self, Game { ..old self, workarounds: @workarounds })
-  claim @unsettles_only(old self, job, day)
+  claim @unsettles_only(old self, job, day) and @is_no_worse_than(old self, day)
   claim if choose(@log, old @workarounds, job) is some(way) {
     result and @workarounds == old @workarounds + [Workaround { day, job, way }]
   } else {
@@ -432,6 +433,10 @@ fn Game.end_trouble(edit self, at: Size, day: Day, outcome: Outcome) {
   proved require @is_during(day) and @troubles[at].ending is none
   proved require is_earned(Ending { day, outcome }, @troubles[at].symptom, @log, @workarounds)
   claim @unsettles_only(old self, old @troubles[at].symptom.job, day)
+  claim @is_no_worse_than(old self, day)
+  claim every trouble in @troubles {
+    trouble.symptom.job != old @troubles[at].symptom.job or trouble.ending is not none
+  }
 
   @troubles[at].ending = Ending { day, outcome }
   if day <= @troubles[at].deadline() { @record_run(@troubles[at].symptom.job, day) }

@@ -13,6 +13,8 @@ proof fn day_is_current(game: Game, day: Day) {
     could_run_on(game.log, game.workarounds, job, day) == game.can_run(job)
   }
 
+  claim every job: Job { way_on(game.workarounds, job, day) == game.way_for(job) }
+
   prove log_on(game.log, day) == game.log
   prove game.workarounds.filter(made => made.day <= day) == game.workarounds
 }

@@ -82,7 +82,6 @@ pub proof fn keeps_basement_sound(before: [Entry], after: [Entry], entry: Entry)
   require wiring.is_sound(before)
   claim wiring.is_sound(after)
 
-  wiring.follows_the_log(before, after, entry)
   prove every machine: Machine { wiring.free_sockets(after, machine) >= 0 } by {
     wiring.fills_one_socket(before, after, entry, machine)
   }
