@@ -438,6 +438,12 @@ fn Game.end_trouble(edit self, at: Size, day: Day, outcome: Outcome) {
     trouble.symptom.job != old @troubles[at].symptom.job or trouble.ending is not none
   }
 
+  claim every other: Job {
+    if old @awaits_turn(other, day) or (other == old @troubles[at].symptom.job) {
+      @awaits_turn(other, day)
+    }
+  }
+
   @troubles[at].ending = Ending { day, outcome }
   if day <= @troubles[at].deadline() { @record_run(@troubles[at].symptom.job, day) }
 }
