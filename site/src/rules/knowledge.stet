@@ -1,4 +1,5 @@
-// What the technician has found out. The page shows no more than this until the year is over.
+// What the technician has found out. Until the year is over, the page shows no more than this,
+// apart from notices, workarounds and friendships, which anyone can see.
 import ../world/cables { Cable }
 import ../world/jobs { Job, jobs_of }
 import ../world/people { Person }

@@ -4,7 +4,7 @@ import ./logbook { Move }
 import ./symptoms { Symptom }
 
 // People wait this many days before they give up on the technician. No move takes longer, so
-// there's always a chance to answer in time.
+// there's always a chance to answer in time, unless the year ends first.
 pub const patience = 14
 
 claim every move: Move { 7 * move.weeks() <= patience }

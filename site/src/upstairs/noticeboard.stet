@@ -1,4 +1,4 @@
-// The noticeboard, which is the only place where a silence shows.
+// The noticeboard, which is where a silence first shows.
 import ../session
 import ../story/notices { Notice }
 import ../world/calendar { short_date }
