@@ -1,5 +1,6 @@
-import test_tabs { css }
-import ../steps { clock_in, switch_off }
+import test_tabs { BrowserTab, css, wait }
+import ../rules/playing { off, weeks }
+import ../steps { clock_in, open_app, resume, switch_off }
 
 with test_tabs
 
@@ -18,4 +19,64 @@ test "Next week counts both halves of a double click" {
   tab = clock_in()
   tab.double_click("Next week")
   expect tab.texts(css(".today b")) == ["Mon 18 Jan"]
+}
+
+// The second tap lands on the same spot, whatever the first has put there.
+fn double_tap(tab: BrowserTab, target: Str) {
+  box = tab.bounding_box(target)
+  (x, y) = (box.x + box.width / 2.0, box.y + box.height / 2.0)
+  for _ in 0..2 {
+    surface = css(if tab.is_visible(css("dialog")) { "dialog" } else { "html" })
+    corner = tab.bounding_box(surface)
+    tab.finger_down(surface, x - corner.x, y - corner.y)
+    tab.finger_up()
+    wait(300ms)
+  }
+}
+
+fn double_press(tab: BrowserTab, target: Str) {
+  if each(true, false) { tab.double_click(target) } else { double_tap(tab, target) }
+}
+
+test "of all that spends time, only Next week counts a double click or a double tap twice" {
+  set_time_limit(120s)
+  tab = resume([off(:dot)])
+  open_app(tab, "Staff")
+  tab.press_in("Dev", "enter")
+  tab.press_in("Cable 3", "enter")
+  (control, date) = each(
+    ("Go up for tea (1 week)", "Mon 11 Jan"),
+    ("Trace upstairs (2 weeks)", "Mon 18 Jan"),
+    ("To CAXTON", "Mon 18 Jan"),
+    ("Next week", "Mon 18 Jan"),
+    ("Wait for mail", "Mon 11 Jan"),
+  )
+  if control == "To CAXTON" { tab.click("Reroute") }
+  double_press(tab, control)
+  expect tab.texts(css(".today b")) == [date]
+}
+
+test "a double press that ends the year leaves the card open" {
+  set_time_limit(120s)
+  tab = resume(weeks(50))
+  double_press(tab, "Wait for mail")
+  expect tab.is_visible("Sorry you're leaving") and tab.count(css("dialog")) == 1
+}
+
+test "separate clicks, taps and keys each wait for mail" {
+  set_time_limit(120s)
+  tab = resume([off(:dot)])
+  press = each("click", "tap", "enter", "space")
+  for date in ["Mon 11 Jan", "Mon 25 Jan", "Mon 29 Mar"] {
+    match press {
+      "click" => tab.click("Wait for mail")
+      "tap" => {
+        tab.tap("Wait for mail")
+        wait(500ms)
+      }
+      else => tab.press_in("Wait for mail", press)
+    }
+
+    expect tab.texts(css(".today b")) == [date]
+  }
 }
