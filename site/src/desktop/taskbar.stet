@@ -7,6 +7,8 @@ import ../world/machines { quota }
 import ./apps
 import ./start_menu { StartMenu }
 
+const double_tap_ms = 500.0
+
 pub view Taskbar() {
   <footer class="taskbar">
     <StartMenu/>
@@ -23,12 +25,20 @@ pub view Taskbar() {
 }
 
 view Waiting() {
-  fn wait_for_mail() {
+  var last_tap_ms: F64? = none
+
+  // A browser counts the clicks of a mouse, but may call each tap of a finger the first.
+  fn wait_for_mail(press: PointerEvent) {
+    is_second_tap =
+      press.touch and @last_tap_ms is some(last) and press.time_stamp - last < double_tap_ms
+    if press.touch { @last_tap_ms = press.time_stamp }
+    if press.click_count > 1 or is_second_tap { return }
+
     session.wait_for_mail()
     apps.open(:help_desk)
   }
 
-  <button on.click={wait_for_mail()}>"Wait for mail"</button>
+  <button on.click={wait_for_mail(event)}>"Wait for mail"</button>
   <button class="primary" on.click={session.play(:wait)}>"Next week"</button>
 }
 
