@@ -1,4 +1,5 @@
 // Helpers for tests that play part of a year.
+import ../world/cables { Cable }
 import ../world/machines { Machine }
 import ./game { Game }
 import ./logbook { Move }
@@ -6,6 +7,10 @@ import ./logbook { Move }
 pub fn off(machine: Machine) -> Move { :disconnect(:machine(machine)) }
 
 pub fn back_on(machine: Machine) -> Move { :reconnect(:machine(machine)) }
+
+pub fn unplug(cable: Cable) -> Move { :disconnect(:cable(cable)) }
+
+pub fn plug_in(cable: Cable) -> Move { :reconnect(:cable(cable)) }
 
 pub fn weeks(count: Size) -> List<Move> { List.filled(count, Move.wait) }
 

@@ -1,6 +1,6 @@
 import test_tabs { BrowserTab, css }
 import ../rules/logbook { Move }
-import ../rules/playing { back_on, careful_plan, off, weeks }
+import ../rules/playing { back_on, careful_plan, off, plug_in, unplug, weeks }
 import ../steps { clock_in, have_tea, resume }
 
 with test_tabs
@@ -74,4 +74,22 @@ test "the director is only pleased when eight are really off" {
   tab = resume(careful_plan() + [:uncover, off(:tock)] + weeks(38))
   expect tab.has_text(css(".signatures .director"), "Half the basement, as asked.")
   expect tab.is_visible("8 machines off")
+}
+
+test "Maureen remembers a promise, and only finds out about a cut that wasn't owned up to" {
+  // The tea is on 19 April, and finds no way.
+  cut_and_tea = [
+    unplug(:tax), unplug(:ledger), unplug(:birthdays), :visit(:maureen), plug_in(:ledger),
+    plug_in(:birthdays),
+  ]
+  told = resume([Move.trace(:tax)] + weeks(13) + cut_and_tea + weeks(36))
+  expect written_by(told, "maureen") == [
+    "You did say you'd see to the tax forms. I'll ask the next one.",
+    "Maureen",
+    "Promised, never mended",
+  ]
+  expect told.is_visible("You noticed 0 of 12 people in time.")
+
+  untold = resume(weeks(15) + cut_and_tea + weeks(36))
+  expect written_by(untold, "maureen")[2] == "Finds out on Tue 11 Apr 2000"
 }
