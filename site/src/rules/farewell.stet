@@ -6,6 +6,7 @@ import ../world/people { Person }
 import ./game { Game }
 import ./history { could_run_on }
 import ./knowledge { has_met, has_visited_since }
+import ./promises { is_still_owed }
 import ./troubles { Trouble }
 import ./wiring
 
@@ -57,6 +58,11 @@ pub fn regard(game: Game, person: Person) -> Regard {
   // Nobody refuses to sign unless a job of their own really failed.
   claim if result is :hurt(job) {
     job.person == person and any trouble in game.troubles { trouble.symptom.job == job }
+  }
+
+  // Nobody is said to find out next year while they're owed a repair that was promised.
+  claim if result is :unaware(_) {
+    every job in jobs_of(person) { game.can_run(job) or not is_still_owed(game, job) }
   }
 
   spec is_all_working = every job: Job { job.person != person or game.can_run(job) }
