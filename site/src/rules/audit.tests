@@ -6,6 +6,7 @@ import ./farewell { noticed_in_time, quota_result, regard }
 import ./game { Game }
 import ./knowledge
 import ./plain_year { PlainYear, is_due }
+import ./promises { promise_stands }
 import ./random_years { random_year }
 import ./refusals { Refusal }
 import ./workarounds { knows_person }
@@ -34,6 +35,7 @@ fn expect_same_knowledge(game: Game, model: PlainYear) {
 }
 
 fn expect_same_card(game: Game, model: PlainYear) {
+  expect Set.of(Job.all.filter(job => promise_stands(game, job))) == model.promised
   for person in Person.all { expect regard(game, person) == model.regard(person) }
   expect noticed_in_time(game)
     == Person.all.filter(person => model.regard(person) is :fond | :thankful(_))
@@ -83,6 +85,7 @@ test "those years reach every refusal, ending, regard and verdict" {
   expect regards.has(:fond) and regards.has(:polite)
   expect regards.any(felt => felt is :thankful(_)) and regards.any(felt => felt is :forgiving(_))
   expect regards.any(felt => felt is :unaware(_)) and regards.any(felt => felt is :hurt(_))
+  expect regards.any(felt => felt is :disappointed(_))
 }
 
 test "on every day of the year, the jobs that are due are those of a calendar counted by hand" {

@@ -6,17 +6,18 @@ import ../world/people { Person }
 import ./game { Game }
 import ./history { could_run_on }
 import ./knowledge { has_met, has_visited_since }
-import ./promises { is_still_owed }
+import ./promises { is_still_owed, promise_stands }
 import ./troubles { Trouble }
 import ./wiring
 
 pub type Regard =
-  | fond            // They met the technician, and were never let down.
-  | thankful(Job)   // They never met, but this job was mended in time.
-  | forgiving(Job)  // It was left too long, and the technician made amends.
-  | polite          // Their paths never crossed.
-  | unaware(Job)    // It's broken, and they won't find out until next year.
-  | hurt(Job)       // They were left to cope alone or are still waiting, and don't sign.
+  | fond               // They met the technician, and were never let down.
+  | thankful(Job)      // They never met, but this job was mended in time.
+  | forgiving(Job)     // It was left too long, and the technician made amends.
+  | polite             // Their paths never crossed.
+  | unaware(Job)       // It's broken, and they won't find out until next year.
+  | disappointed(Job)  // It's broken, though the technician promised to mend it.
+  | hurt(Job)          // They were left to cope alone or are still waiting, and don't sign.
 
 pub fn Regard.was_noticed_in_time(self) -> Bool { self is :fond | :thankful(_) }
 
@@ -93,6 +94,8 @@ pub fn regard(game: Game, person: Person) -> Regard {
     }
     :polite => is_all_working and not was_troubled and not has_met(game, person)
     :unaware(job) => job.person == person and not game.can_run(job)
+    :disappointed(job) =>
+      job.person == person and not game.can_run(job) and is_still_owed(game, job)
     :hurt(job) => any trouble in game.troubles {
       trouble.symptom.job == job and was_abandoned(game, trouble)
     }
@@ -105,7 +108,9 @@ pub fn regard(game: Game, person: Person) -> Regard {
     return :hurt(sore.symptom.job)
   }
 
-  if jobs_of(person).first_where(job => not game.can_run(job)) is some(job) { return :unaware(job) }
+  broken = jobs_of(person).filter(job => not game.can_run(job))
+  if broken.first_where(job => promise_stands(game, job)) is some(job) { return :disappointed(job) }
+  if broken.first() is some(job) { return :unaware(job) }
   if theirs.last_where(trouble => trouble.was_left_too_long(game.today)) is some(late) {
     return :forgiving(late.symptom.job)
   }

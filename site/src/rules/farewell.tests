@@ -1,7 +1,7 @@
 import ../world/cables { link_of }
 import ../world/machines { Kind }
 import ./logbook { Move }
-import ./playing { back_on, careful_plan, finished, off, weeks }
+import ./playing { back_on, careful_plan, finished, off, plug_in, unplug, weeks }
 
 test "doing nothing harms nobody and notices nobody" {
   game = finished([])
@@ -84,4 +84,29 @@ test "one tea in time is enough, even if a friend made over the second job helps
     :disconnect(:cable(:hooter)),
   ]
   expect regard(finished(rewiring + [:wait, Move.visit(:colin)]), :colin) == :fond
+}
+
+// The tea is on 19 April, and finds no way. By 26 April, only the tax forms are still cut.
+fn promise_the_tax_forms() -> List<Move> {
+  cuts = [unplug(:tax), unplug(:ledger), unplug(:birthdays)]
+  [Move.trace(:tax)] + weeks(13) + cuts + [:visit(:maureen), plug_in(:ledger), plug_in(:birthdays)]
+}
+
+test "a promise stands until a day passes on which its job can run" {
+  expect regard(finished(promise_the_tax_forms()), :maureen) == :disappointed(:tax)
+
+  kept = promise_the_tax_forms() + [plug_in(:tax)]
+  expect regard(finished(kept), :maureen) == :fond
+  expect regard(finished(kept + [:wait, unplug(:tax)]), :maureen) == :unaware(:tax)
+  expect regard(finished(kept + [unplug(:tax)]), :maureen) == :disappointed(:tax)
+}
+
+test "a promised job is named before a broken one that Staff lists first" {
+  game = finished(promise_the_tax_forms() + weeks(35) + [unplug(:payslips)])
+  expect not game.can_run(:payslips) and regard(game, :maureen) == :disappointed(:tax)
+}
+
+test "someone who's still waiting doesn't sign, whatever was promised" {
+  game = finished([off(:pigeon), :wait, :visit(:stan)])
+  expect promise_stands(game, :forecast) and regard(game, :stan) == :hurt(:forecast)
 }

@@ -45,6 +45,7 @@ pub data PlainYear {
   traced: Set<Cable> = Set(),
   known_cables: Set<Cable> = Set(),
   told_jobs: Set<Job> = Set(),
+  promised: Set<Job> = Set(),
   // These hold positions in `troubles`.
   waiting: Map<Job, Size> = Map(),
   unspoken: Set<Size> = Set(),
@@ -98,6 +99,10 @@ pub fn PlainYear.play(edit self, move: Move) -> Bool {
       for job in Job.all { @work_at(job) }
     }
 
+    for job in Job.all {
+      if @promised.has(job) and not @is_down(job) { _ = @promised.swap_remove(job) }
+    }
+
     @today += 1
   }
 
@@ -114,6 +119,10 @@ pub fn PlainYear.have_tea(edit self, person: Person) {
   theirs = Job.all.filter(job => job.person == person)
   for _ in theirs {
     for job in theirs { @talk_over(job) }
+  }
+
+  for job in theirs {
+    if @known_cables.has(job.cable) and @is_down(job) { @promised.add(job) }
   }
 }
 
@@ -230,6 +239,10 @@ pub fn PlainYear.regard(self, person: Person) -> Regard {
   }
 
   if sore is some(job) { return :hurt(job) }
+  for job in Job.all {
+    if job.person == person and @is_down(job) and @promised.has(job) { return :disappointed(job) }
+  }
+
   for job in Job.all {
     if job.person == person and @is_down(job) { return :unaware(job) }
   }

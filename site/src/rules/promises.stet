@@ -1,8 +1,9 @@
-// What the technician has promised to mend. It isn't stored, but worked out from the year's
-// history.
+// What the technician has promised to mend. It's worked out from the year's history.
+import ../world/calendar { Day }
 import ../world/jobs { Job }
 import ./game { Game }
 import ./history { could_run_on, had_tea_on }
+import ./troubles { Ending }
 
 // There was a tea after the job had been traced or had failed, and the job couldn't run on that day
 // or on any that has passed since.
@@ -15,4 +16,32 @@ pub spec fn is_still_owed(game: Game, job: Job) -> Bool {
         })
       and every day in tea..game.today { not could_run_on(game.log, game.workarounds, job, day) }
   }
+}
+
+// A tea ends in a promise for each job that's known to be broken, and for which it finds no way.
+pub fn was_promised_on(game: Game, job: Job, day: Day) -> Bool {
+  had_tea = game.log.any(entry => entry.move == :visit(job.person) and entry.day == day)
+  was_traced = game.log.any(entry => entry.move == :trace(job.cable) and entry.day < day)
+  had_failed = game.troubles.any(trouble => trouble.symptom.job == job and trouble.symptom.day < day)
+  had_tea
+    and (was_traced or had_failed)
+    and (not could_run_on(game.log, game.workarounds, job, day) or coped_on(game, job, day))
+}
+
+// Someone who had no way at tea may hear of one from a new friend, and cope alone that same day.
+pub fn coped_on(game: Game, job: Job, day: Day) -> Bool {
+  alone = Ending { day, outcome: :coped }
+  game.troubles.any(trouble => trouble.symptom.job == job and trouble.ending == alone)
+}
+
+// A promise stands until a day passes on which its job can run.
+pub fn promise_stands(game: Game, job: Job) -> Bool {
+  claim result == is_still_owed(game, job)
+
+  for day in reverse 0..game.today {
+    if could_run_on(game.log, game.workarounds, job, day) { return false }
+    if was_promised_on(game, job, day) { return true }
+  }
+
+  false
 }

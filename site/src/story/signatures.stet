@@ -12,6 +12,7 @@ pub fn signature(person: Person, regard: Regard) -> Text? {
     :forgiving(job) => "{forgiving_words(person)} We'll say no more about {job.title}."
     :polite => polite_words(person)
     :unaware(job) => "All the best! I'll think of you in {month_of(job.schedule.first_from(last_day + 1)).title}, when it's time for {job.title}."
+    :disappointed(job) => "You did say you'd see to {job.title}. I'll ask the next one."
     :hurt(_) => none
   }
 }
@@ -23,6 +24,7 @@ pub fn margin_note(regard: Regard) -> Text {
     :forgiving(_) => "Noticed late"
     :polite => "You never met"
     :unaware(job) => "Finds out on {short_date(job.schedule.first_from(last_day + 1))}"
+    :disappointed(_) => "Promised, never mended"
     :hurt(job) => "Let down over {job.title}"
   }
 }

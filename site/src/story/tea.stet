@@ -1,7 +1,7 @@
 // What's said over tea.
 import ../rules/game { Game }
-import ../rules/knowledge { has_heard, knows_far_end }
-import ../rules/troubles { Ending }
+import ../rules/knowledge { has_heard }
+import ../rules/promises { coped_on, was_promised_on }
 import ../rules/workarounds { Way }
 import ../world/calendar { Day }
 import ../world/jobs { Job, jobs_of }
@@ -45,7 +45,7 @@ pub fn news(before: Game, after: Game, person: Person) -> List<Text> {
 
     if found_together(after, job, before.today) is some(way) {
       lines.push("You find another way for {job.title}. {way_in_words(person, way)}")
-    } else if (owns_up or knows_far_end(before, job.cable)) and not before.can_run(job) {
+    } else if was_promised_on(after, job, before.today) {
       lines.push("{person.title} knows no other way to manage {job.title}. You promise to mend it.")
     } else {
       lines.push("{person.title} counts on {job.title}, {job.schedule.in_words()}.")
@@ -55,12 +55,7 @@ pub fn news(before: Game, after: Game, person: Person) -> List<Text> {
   lines
 }
 
-// Someone who had no way at tea may hear of one from a new friend, and cope alone that same day.
 fn found_together(game: Game, job: Job, day: Day) -> Way? {
-  alone = Ending { day, outcome: :coped }
-  if game.troubles.any(trouble => trouble.symptom.job == job and trouble.ending == alone) {
-    return none
-  }
-
+  if coped_on(game, job, day) { return none }
   game.workarounds.first_where(made => made.job == job and made.day == day)?.way
 }

@@ -88,7 +88,7 @@ test "Maureen remembers a promise, and only finds out about a cut that wasn't ow
     "Maureen",
     "Promised, never mended",
   ]
-  expect told.is_visible("You noticed 0 of 12 people in time.")
+  expect told.attribute(css(".dry"), "data-person") == "finch"
 
   untold = resume(weeks(15) + cut_and_tea + weeks(36))
   expect written_by(untold, "maureen")[2] == "Finds out on Tue 11 Apr 2000"
