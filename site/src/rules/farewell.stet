@@ -5,7 +5,7 @@ import ../world/machines { Machine, quota }
 import ../world/people { Person }
 import ./game { Game }
 import ./history { could_run_on }
-import ./knowledge { has_met, has_visited_since }
+import ./knowledge { has_met, has_visited_after }
 import ./promises { is_still_owed, promise_stands }
 import ./troubles { Trouble }
 import ./wiring
@@ -21,9 +21,14 @@ pub type Regard =
 
 pub fn Regard.was_noticed_in_time(self) -> Bool { self is :fond | :thankful(_) }
 
+// Tea comes before the day's work, so one on the day that they coped is too early.
+pub fn awaits_amends(game: Game, trouble: Trouble) -> Bool {
+  ending = trouble.ending else return false
+  ending.outcome == :coped and not has_visited_after(game, trouble.symptom.job.person, ending.day)
+}
+
 fn still_hurts(game: Game, trouble: Trouble) -> Bool {
-  ending = trouble.ending else return true
-  ending.outcome == :coped and not has_visited_since(game, trouble.symptom)
+  trouble.ending is none or awaits_amends(game, trouble)
 }
 
 // The technician mended it or helped with it, within the fortnight.
@@ -33,12 +38,13 @@ spec fn was_answered_in_time(trouble: Trouble) -> Bool {
     and ending.day <= trouble.symptom.day + 14
 }
 
-// They're still waiting, or they coped alone and the log has no tea with them since the job failed.
+// They're still waiting, or they coped alone and the log has no tea with them on a later day.
 spec fn was_abandoned(game: Game, trouble: Trouble) -> Bool {
-  trouble.ending is none
-    or (trouble.ending?.outcome == :coped and every at in trouble.symptom.log_size..game.log.size {
-      game.log[at].move != :visit(trouble.symptom.job.person)
-    })
+  if trouble.ending is some(ending) {
+    ending.outcome == :coped and every entry in game.log {
+      if entry.move == :visit(trouble.symptom.job.person) { entry.day <= ending.day }
+    }
+  }
 }
 
 pub fn regard(game: Game, person: Person) -> Regard {
@@ -59,6 +65,16 @@ pub fn regard(game: Game, person: Person) -> Regard {
   // Nobody refuses to sign unless a job of their own really failed.
   claim if result is :hurt(job) {
     job.person == person and any trouble in game.troubles { trouble.symptom.job == job }
+  }
+
+  // Nobody who coped alone signs without a tea on a later day.
+  claim every trouble in game.troubles {
+    if trouble.symptom.job.person == person
+        and trouble.ending is some(ending)
+        and ending.outcome == :coped {
+      result is :hurt(_)
+        or any entry in game.log { entry.move == :visit(person) and entry.day > ending.day }
+    }
   }
 
   // Nobody is said to find out next year while they're owed a repair that was promised.

@@ -31,11 +31,25 @@ test "mending someone's latest trouble doesn't make up for an earlier one" {
   expect regard(game, :maureen) == :hurt(:payslips)
 }
 
-test "tea after a failure makes amends, even if it finds no way and they cope alone later" {
+test "a tea that finds no way makes no amends for coping alone later" {
   (cut, later) = ([off(:dot), off(:bertha), off(:caxton), :wait], [off(:hermes)])
   game = finished(cut + [Move.visit(:dev)] + later)
-  expect game.troubles[0].ending?.outcome == :coped and regard(game, :dev) == :forgiving(:labels)
+  expect game.troubles[0].ending?.outcome == :coped and regard(game, :dev) == :hurt(:labels)
   expect regard(finished(cut + weeks(1) + later), :dev) == :hurt(:labels)
+}
+
+test "a second tea is in time on the fortnight's last day, and makes amends after it" {
+  promised = [off(:dot), off(:bertha), off(:caxton), :wait, :visit(:dev), back_on(:caxton)]
+  expect regard(finished(promised), :dev) == :hurt(:labels)
+  expect regard(finished(promised + [Move.wait, :visit(:dev)]), :dev) == :forgiving(:labels)
+  expect regard(finished(promised + [Move.visit(:dev)]), :dev) == :fond
+}
+
+test "each time that someone copes alone takes a later tea, though one tea can follow both" {
+  (first, second) = ([off(:dot)] + weeks(3), [off(:bertha)] + weeks(3))
+  tea = [Move.visit(:dev)]
+  expect regard(finished(first + tea + second), :dev) == :hurt(:labels)
+  expect regard(finished(first + second + tea), :dev) == :forgiving(:labels)
 }
 
 test "a yearly job that's cut after its day leaves a surprise for next year" {

@@ -1,6 +1,7 @@
 // What the technician has found out. Until the year is over, the page shows no more than this,
 // apart from notices, workarounds and friendships, which anyone can see.
 import ../world/cables { Cable }
+import ../world/calendar { Day }
 import ../world/jobs { Job, jobs_of }
 import ../world/people { Person }
 import ./game { Game }
@@ -25,13 +26,15 @@ pub fn has_met(game: Game, person: Person) -> Bool {
   has_visited(game, person) or jobs_of(person).any(job => has_traced(game, job.cable))
 }
 
-pub fn has_visited_since(game: Game, symptom: Symptom) -> Bool {
-  game.log.any(entry => entry.move == :visit(symptom.job.person) and entry.day > symptom.day)
+pub fn has_visited_after(game: Game, person: Person, day: Day) -> Bool {
+  game.log.any(entry => entry.move == :visit(person) and entry.day > day)
 }
 
 // A complaint is heard at once, but a silence only by going upstairs to ask.
 pub fn has_heard(game: Game, symptom: Symptom) -> Bool {
-  not symptom.job.is_quiet() or has_visited_since(game, symptom) or game.is_over()
+  not symptom.job.is_quiet()
+    or has_visited_after(game, symptom.job.person, symptom.day)
+    or game.is_over()
 }
 
 pub fn heard_troubles(game: Game) -> List<Trouble> {
@@ -70,7 +73,7 @@ pub proof fn silences_take_asking(game: Game, trouble: Trouble) {
     game.log[at].move == :visit(symptom.job.person)
   }
 
-  claim has_visited_since(game, symptom) == was_asked
+  claim has_visited_after(game, symptom.job.person, symptom.day) == was_asked
   claim heard_troubles(game).has(trouble)
     == (was_asked or not symptom.job.is_quiet() or game.today >= 364)
 }

@@ -50,7 +50,6 @@ pub data PlainYear {
   waiting: Map<Job, Size> = Map(),
   unspoken: Set<Size> = Set(),
   late: Set<Size> = Set(),
-  talked_over: Set<Size> = Set(),
   grudges: Set<Size> = Set(),
 }
 
@@ -131,7 +130,6 @@ fn PlainYear.talk_over(edit self, job: Job) {
   for at, trouble in @troubles {
     if trouble.symptom.job != job { continue }
     @known_cables.add(job.cable)
-    @talked_over.add(at)
     _ = @unspoken.swap_remove(at)
     _ = @grudges.swap_remove(at)
   }
@@ -174,7 +172,7 @@ fn PlainYear.close(edit self, job: Job, outcome: Outcome) {
   if @today - @troubles[at].symptom.day <= 14 { @run(job) } else { @late.add(at) }
   if outcome == :coped {
     @late.add(at)
-    if not @talked_over.has(at) { @grudges.add(at) }
+    @grudges.add(at)
   }
 }
 

@@ -1,4 +1,5 @@
 // What the technician did, and what came of it, in words.
+import ../rules/farewell { awaits_amends }
 import ../rules/game { Game }
 import ../rules/logbook { Move }
 import ../rules/troubles { Trouble }
@@ -84,7 +85,12 @@ pub fn outcome_in_words(game: Game, trouble: Trouble) -> Text {
 
   made = game.workarounds.first_where(other => other.job == job and other.day == ending.day)
     else panic("a trouble that wasn't mended ends with a workaround")
-  "{opening} {way_in_words(job.person, made.way)}"
+  var report = "{opening} {way_in_words(job.person, made.way)}"
+  if awaits_amends(game, trouble) and not game.is_over() {
+    report.add(" A cup of tea might make amends.")
+  }
+
+  report
 }
 
 fn wait_in_words(game: Game, trouble: Trouble) -> Text {

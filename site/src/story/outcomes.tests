@@ -14,6 +14,13 @@ test "the payslips' outcome is told at each stage" {
   expect first_outcome(broken + [Move.visit(:maureen)])
     == "You found another way together, on Mon 1 Feb. Maureen shares Bea's printer."
   expect first_outcome(broken + weeks(2))
+    == "Maureen gave up on you, and found another way on Thu 11 Feb. Maureen shares Bea's printer. A cup of tea might make amends."
+}
+
+test "a cup of tea is suggested until they've had one, or the year is over" {
+  coped = [off(:bertha)] + weeks(6)
+  expect first_outcome(coped + [Move.visit(:bea)] + weeks(44)).ends_with("might make amends.")
+  expect first_outcome(coped + each([Move.visit(:maureen)], weeks(46)))
     == "Maureen gave up on you, and found another way on Thu 11 Feb. Maureen shares Bea's printer."
 }
 

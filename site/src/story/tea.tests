@@ -1,10 +1,11 @@
+import ../rules/farewell { regard }
 import ../rules/logbook { Move }
 import ../rules/plain_year { PlainYear }
 import ../rules/playing { off, played, weeks }
 import ../rules/random_years { random_year }
 import ./outcomes { outcome_in_words }
 
-test "tea takes no credit for a way that someone finds alone later that day" {
+test "tea takes no credit, and makes no amends, for a way that someone finds alone later that day" {
   // Bea makes friends with Noor and then Colin, who so comes to know Stan. Stan has no way to get
   // the forecast until Colin turns to him, after tea, and introduces Wilf.
   introductions: List<Move> = [
@@ -19,8 +20,10 @@ test "tea takes no credit for a way that someone finds alone later that day" {
     "Stan knows no other way to manage the rain forecast. You promise to mend it.",
   ]
   his = after.troubles.filter(trouble => trouble.symptom.job == :forecast)
-  expect his.map(trouble => outcome_in_words(after, trouble))
-    == ["Stan gave up on you, and found another way on Mon 15 Feb. Stan shares Wilf's phone line."]
+  expect his.map(trouble => outcome_in_words(after, trouble)) == [
+    "Stan gave up on you, and found another way on Mon 15 Feb. Stan shares Wilf's phone line. A cup of tea might make amends.",
+  ]
+  expect regard(after, :stan) == :hurt(:forecast)
 }
 
 test "tea tells of a way that comes from a friend who was made at that tea" {

@@ -1,6 +1,6 @@
 import test_tabs { css, open_tab }
-import ../rules/playing { off, weeks }
-import ../steps { clock_in, open_app, resume, pass_weeks, switch_off }
+import ../rules/playing { back_on, off, weeks }
+import ../steps { clock_in, have_tea, open_app, resume, pass_weeks, switch_off }
 
 with test_tabs
 
@@ -70,4 +70,25 @@ test "a tab in the background reads no mail until it's brought forward" {
 
   behind.show()
   expect behind.texts(css(".letter h3")) == ["Gerald is sulking"] and tab.count(css(".count")) == 0
+}
+
+test "Dev's ticket suggests tea once he has coped alone, and the card says whether he got it" {
+  tab = resume([
+    off(:dot), off(:bertha), off(:caxton), :wait, :visit(:dev), back_on(:caxton), :wait,
+  ])
+  report = "Dev gave up on you, and found another way on Mon 18 Jan. Dev has run a lead down the stairs to CAXTON."
+  tab.click(css(".sender", text: "Dev"))
+  expect tab.texts(css(".outcome")) == ["{report} A cup of tea might make amends."]
+
+  makes_amends = each(false, true)
+  if makes_amends {
+    _ = have_tea(tab, "Dev")
+    open_app(tab, "Help desk")
+    tab.click(css(".sender", text: "Dev"))
+    expect tab.texts(css(".outcome")) == [report]
+  }
+
+  while tab.is_visible("Wait for mail") { tab.click("Wait for mail") }
+  expect tab.texts(css("[data-signer=dev] small"))
+    == [if makes_amends { "Noticed late" } else { "Let down over the parcel labels" }]
 }
