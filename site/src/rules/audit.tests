@@ -86,6 +86,7 @@ test "those years reach every refusal, ending, regard and verdict" {
   expect regards.any(felt => felt is :thankful(_)) and regards.any(felt => felt is :forgiving(_))
   expect regards.any(felt => felt is :unaware(_)) and regards.any(felt => felt is :hurt(_))
   expect regards.any(felt => felt is :disappointed(_))
+  expect regards.any(felt => felt is :weary(_, _))
 }
 
 test "on every day of the year, the jobs that are due are those of a calendar counted by hand" {

@@ -11,13 +11,14 @@ import ./troubles { Trouble }
 import ./wiring
 
 pub type Regard =
-  | fond               // They met the technician, and were never let down.
-  | thankful(Job)      // They never met, but this job was mended in time.
-  | forgiving(Job)     // It was left too long, and the technician made amends.
-  | polite             // Their paths never crossed.
-  | unaware(Job)       // It's broken, and they won't find out until next year.
+  | fond  // They met the technician, and were never let down.
+  | thankful(Job)  // They never met, but this job was mended in time.
+  | forgiving(Job)  // It was left too long, and the technician made amends.
+  | weary(Job, failures: Size)  // It was answered in time, but failed more than once.
+  | polite  // Their paths never crossed.
+  | unaware(Job)  // It's broken, and they won't find out until next year.
   | disappointed(Job)  // It's broken, though the technician promised to mend it.
-  | hurt(Job)          // They were left to cope alone or are still waiting, and don't sign.
+  | hurt(Job)  // They were left to cope alone or are still waiting, and don't sign.
 
 pub fn Regard.was_noticed_in_time(self) -> Bool { self is :fond | :thankful(_) }
 
@@ -29,6 +30,15 @@ pub fn awaits_amends(game: Game, trouble: Trouble) -> Bool {
 
 fn still_hurts(game: Game, trouble: Trouble) -> Bool {
   trouble.ending is none or awaits_amends(game, trouble)
+}
+
+fn count_failures(game: Game, job: Job) -> Size {
+  game.troubles.count(trouble => trouble.symptom.job == job)
+}
+
+// Every complaint and silence counts, heard or not, and whether or not a workaround failed too.
+spec fn times_failed(game: Game, job: Job) -> Int {
+  game.troubles.count(trouble => trouble.symptom.job == job)
 }
 
 // The technician mended it or helped with it, within the fortnight.
@@ -88,9 +98,14 @@ pub fn regard(game: Game, person: Person) -> Regard {
     trouble.symptom.job.person != person or was_answered_in_time(trouble)
   }
 
+  spec none_failed_twice = every job: Job { job.person != person or times_failed(game, job) <= 1 }
+
   // An answer in time counts even for a stranger, but a stranger who was never troubled doesn't.
   claim result.was_noticed_in_time()
-    == (is_all_working and was_never_let_down and (was_troubled or has_met(game, person)))
+    == (is_all_working
+      and was_never_let_down
+      and none_failed_twice
+      and (was_troubled or has_met(game, person)))
 
   // Any one trouble that was abandoned keeps someone from signing, and nothing else does.
   claim (result is :hurt(_)) == any trouble in game.troubles {
@@ -108,6 +123,11 @@ pub fn regard(game: Game, person: Person) -> Regard {
     :forgiving(job) => job.person == person and is_all_working and any trouble in game.troubles {
       trouble.symptom.job == job and not was_answered_in_time(trouble)
     }
+    :weary(job, failures) => job.person == person
+      and is_all_working
+      and was_never_let_down
+      and failures == times_failed(game, job)
+      and failures >= 2
     :polite => is_all_working and not was_troubled and not has_met(game, person)
     :unaware(job) => job.person == person and not game.can_run(job)
     :disappointed(job) =>
@@ -115,6 +135,11 @@ pub fn regard(game: Game, person: Person) -> Regard {
     :hurt(job) => any trouble in game.troubles {
       trouble.symptom.job == job and was_abandoned(game, trouble)
     }
+  }
+
+  // The job that's named is the one that failed most often.
+  claim if result is :weary(_, failures) {
+    every job in jobs_of(person) { times_failed(game, job) <= failures }
   }
 
   theirs = game.troubles.filter(trouble => trouble.symptom.job.person == person)
@@ -131,6 +156,11 @@ pub fn regard(game: Game, person: Person) -> Regard {
     return :forgiving(late.symptom.job)
   }
 
+  if jobs_of(person).max_by(job => count_failures(game, job)) is some(worst) {
+    failures = count_failures(game, worst)
+    if failures > 1 { return :weary(worst, failures) }
+  }
+
   if has_met(game, person) { return :fond }
   if theirs.last() is some(mended) { :thankful(mended.symptom.job) } else { :polite }
 }
@@ -141,6 +171,13 @@ pub proof fn the_noticed_never_went_without(game: Game, job: Job, day: Day) {
   require game.has_missed_nothing() and day < game.today and job.is_needed_on(day)
   require regard(game, job.person).was_noticed_in_time()
   claim any later in day..=day + 14 { could_run_on(game.log, game.workarounds, job, later) }
+}
+
+// Nobody counts as noticed in time if one job of theirs failed twice.
+pub proof fn the_noticed_were_never_cut_off_twice(game: Game, first: Size, second: Size) {
+  require first < second < game.troubles.size
+  require game.troubles[first].symptom.job == game.troubles[second].symptom.job
+  claim not noticed_in_time(game).has(game.troubles[first].symptom.job.person)
 }
 
 pub fn noticed_in_time(game: Game) -> List<Person> {

@@ -1,7 +1,7 @@
 import ../world/cables { link_of }
 import ../world/machines { Kind }
 import ./logbook { Move }
-import ./playing { back_on, careful_plan, finished, off, plug_in, unplug, weeks }
+import ./playing { back_on, careful_plan, finished, lapse, off, plug_in, unplug, weeks }
 
 test "doing nothing harms nobody and notices nobody" {
   game = finished([])
@@ -123,4 +123,40 @@ test "a promised job is named before a broken one that Staff lists first" {
 test "someone who's still waiting doesn't sign, whatever was promised" {
   game = finished([off(:pigeon), :wait, :visit(:stan)])
   expect promise_stands(game, :forecast) and regard(game, :stan) == :hurt(:forecast)
+}
+
+test "a job may fail once but not twice, and tea doesn't change that" {
+  expect regard(finished(lapse(:labels)), :dev) == :thankful(:labels)
+
+  game = finished(lapse(:labels) + lapse(:labels) + [each(Move.wait, Move.visit(:dev))])
+  expect regard(game, :dev) == :weary(:labels, 2) and noticed_in_time(game).is_empty()
+}
+
+test "a workaround's failure counts against its job" {
+  game = finished([unplug(:labels), :wait, :visit(:dev), off(:bertha), :wait, back_on(:bertha)])
+  expect game.way_for(:labels) == :lead(:bertha) and regard(game, :dev) == :weary(:labels, 2)
+}
+
+test "one failure each of two jobs is excused" {
+  game = finished([unplug(:ovens), :wait, plug_in(:ovens), unplug(:menu), :wait, plug_in(:menu)])
+  expect game.troubles.size == 2 and noticed_in_time(game) == [:bea]
+}
+
+test "two silences count though neither was heard, unless one was mended late" {
+  expect regard(finished(lapse(:forecast) + lapse(:forecast)), :stan) == :weary(:forecast, 2)
+
+  long_lapse = [unplug(:forecast)] + weeks(3) + [plug_in(:forecast)]
+  expect regard(finished(lapse(:forecast) + long_lapse), :stan) == :forgiving(:forecast)
+}
+
+test "the job that failed most often is named, and on a tie the one that Staff lists first" {
+  tie = lapse(:menu) + lapse(:ovens) + lapse(:ovens) + lapse(:menu)
+  expect regard(finished(tie), :bea) == :weary(:ovens, 2)
+  expect regard(finished(lapse(:menu) + tie), :bea) == :weary(:menu, 3)
+}
+
+test "a refusal to sign or a broken job comes before a job that failed twice" {
+  twice = lapse(:hooter) + lapse(:hooter)
+  expect regard(finished(twice + [unplug(:stocktake)]), :colin) == :hurt(:stocktake)
+  expect regard(finished(twice + weeks(40) + [unplug(:stocktake)]), :colin) == :unaware(:stocktake)
 }

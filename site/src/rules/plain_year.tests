@@ -46,6 +46,7 @@ pub data PlainYear {
   known_cables: Set<Cable> = Set(),
   told_jobs: Set<Job> = Set(),
   promised: Set<Job> = Set(),
+  failures: Map<Job, Size> = Map(),
   // These hold positions in `troubles`.
   waiting: Map<Job, Size> = Map(),
   unspoken: Set<Size> = Set(),
@@ -160,6 +161,7 @@ fn PlainYear.open(edit self, job: Job) {
   way = @habits.get(job)
   causes = @basement.causes(job, way).map(at => at)
   @waiting[job] = @troubles.size
+  @failures.get_or_insert(job, 0) += 1
   if job.is_quiet() { @unspoken.add(@troubles.size) } else { @known_cables.add(job.cable) }
   @troubles.push(Trouble {
     symptom: Symptom { day: @today, job, way, log_size: @log.size, causes },
@@ -246,6 +248,15 @@ pub fn PlainYear.regard(self, person: Person) -> Regard {
   }
 
   if overdue is some(job) { return :forgiving(job) }
+  var worst: Job? = none, most: Size = 1
+  for job in Job.all {
+    if job.person == person and @failures.get(job) is some(count) and count > most {
+      worst = job
+      most = count
+    }
+  }
+
+  if worst is some(job) { return :weary(job, most) }
   if @met.has(person) { return :fond }
   if latest is some(job) { :thankful(job) } else { :polite }
 }

@@ -14,6 +14,9 @@ pub fn plug_in(cable: Cable) -> Move { :reconnect(:cable(cable)) }
 
 pub fn weeks(count: Size) -> List<Move> { List.filled(count, Move.wait) }
 
+// The cable is out for a week, and then back in for one.
+pub fn lapse(cable: Cable) -> List<Move> { [unplug(cable), :wait, plug_in(cable), :wait] }
+
 // Plays moves that should all be allowed.
 pub fn played(moves: [Move]) -> Game {
   var game = Game()

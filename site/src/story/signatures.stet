@@ -10,6 +10,7 @@ pub fn signature(person: Person, regard: Regard) -> Text? {
     :thankful(job) =>
       "We never did meet, but I'm told it was you who rescued {job.title}. Thank you."
     :forgiving(job) => "{forgiving_words(person)} We'll say no more about {job.title}."
+    :weary(job, _) => "Every time I got used to {job.title}, you pulled the plug again."
     :polite => polite_words(person)
     :unaware(job) => "All the best! I'll think of you in {month_of(job.schedule.first_from(last_day + 1)).title}, when it's time for {job.title}."
     :disappointed(job) => "You did say you'd see to {job.title}. I'll ask the next one."
@@ -22,6 +23,7 @@ pub fn margin_note(regard: Regard) -> Text {
   match regard {
     :fond | :thankful(_) => "Noticed in time"
     :forgiving(_) => "Noticed late"
+    :weary(_, failures) => "Cut off {failures} times"
     :polite => "You never met"
     :unaware(job) => "Finds out on {short_date(job.schedule.first_from(last_day + 1))}"
     :disappointed(_) => "Promised, never mended"

@@ -1,6 +1,6 @@
 import test_tabs { BrowserTab, css }
 import ../rules/logbook { Move }
-import ../rules/playing { back_on, careful_plan, off, plug_in, unplug, weeks }
+import ../rules/playing { back_on, careful_plan, lapse, off, plug_in, unplug, weeks }
 import ../steps { clock_in, have_tea, resume }
 
 with test_tabs
@@ -92,4 +92,24 @@ test "Maureen remembers a promise, and only finds out about a cut that wasn't ow
 
   untold = resume(weeks(15) + cut_and_tea + weeks(36))
   expect written_by(untold, "maureen")[2] == "Finds out on Tue 11 Apr 2000"
+}
+
+test "the card counts how often someone was cut off" {
+  tab = resume(lapse(:labels) + lapse(:labels) + weeks(48))
+  expect written_by(tab, "dev") == [
+    "Every time I got used to the parcel labels, you pulled the plug again.",
+    "Dev",
+    "Cut off 2 times",
+  ]
+  expect tab.is_visible("You noticed 0 of 12 people in time.")
+}
+
+test "Colin doesn't thank you for keeping BIG BEN off two weeks in every three" {
+  round = [off(:big_ben), :wait, :wait, back_on(:big_ben), :wait]
+  tab = resume(List.filled(17, round).flat_map(moves => moves) + weeks(1))
+  expect written_by(tab, "colin")[1..] == ["Colin", "Cut off 17 times"]
+
+  // Kit only needs the exam entry once, so it only fails once.
+  expect tab.attribute(css(".dry"), "data-person") == "kit"
+  expect tab.is_visible("You noticed 1 of 12 people in time.")
 }
