@@ -149,10 +149,19 @@ pub fn regard(game: Game, person: Person) -> Regard {
     return :hurt(sore.symptom.job)
   }
 
+  prove every trouble in game.troubles {
+    trouble.symptom.job.person != person or not was_abandoned(game, trouble)
+  }
+
   broken = jobs_of(person).filter(job => not game.can_run(job))
   if broken.first_where(job => promise_stands(game, job)) is some(job) { return :disappointed(job) }
   if broken.first() is some(job) { return :unaware(job) }
+  prove every job: Job {
+    job.person != person or (jobs_of(person).has(job) and game.can_run(job))
+  }
+
   if theirs.last_where(trouble => trouble.was_left_too_long(game.today)) is some(late) {
+    prove game.troubles.has(late) and not was_answered_in_time(late)
     return :forgiving(late.symptom.job)
   }
 
@@ -177,7 +186,9 @@ pub proof fn the_noticed_never_went_without(game: Game, job: Job, day: Day) {
 pub proof fn the_noticed_were_never_cut_off_twice(game: Game, first: Size, second: Size) {
   require first < second < game.troubles.size
   require game.troubles[first].symptom.job == game.troubles[second].symptom.job
-  claim not noticed_in_time(game).has(game.troubles[first].symptom.job.person)
+  claim not regard(game, game.troubles[first].symptom.job.person).was_noticed_in_time()
+
+  prove times_failed(game, game.troubles[first].symptom.job) >= 2
 }
 
 pub fn noticed_in_time(game: Game) -> List<Person> {

@@ -1,5 +1,5 @@
-// How things stood on a past day, and what has to be true of a year's history. The claims on Game
-// are written in these terms.
+// What has to be true of a year's history. The claims on Game are written in these terms, and none
+// of this is ever run.
 import ../world/calendar { Day, weeks_in_year }
 import ../world/jobs { Job }
 import ../world/people { Person }
@@ -9,14 +9,14 @@ import ./troubles { Ending, Trouble }
 import ./workarounds { Way, Workaround, suits, way_for }
 
 // Moves are made first thing in the morning, so this is the log as it stood all that day.
-pub fn log_on(log: [Entry], day: Day) -> List<Entry> { log.filter(entry => entry.day <= day) }
+pub spec fn log_on(log: [Entry], day: Day) -> [Entry] { log.filter(entry => entry.day <= day) }
 
 // This is the workaround that the job had by the end of that day.
-pub fn way_on(workarounds: [Workaround], job: Job, day: Day) -> Way? {
+pub spec fn way_on(workarounds: [Workaround], job: Job, day: Day) -> Way? {
   way_for(workarounds.filter(made => made.day <= day), job)
 }
 
-pub fn could_run_on(log: [Entry], workarounds: [Workaround], job: Job, day: Day) -> Bool {
+pub spec fn could_run_on(log: [Entry], workarounds: [Workaround], job: Job, day: Day) -> Bool {
   can_run(log_on(log, day), job, way_on(workarounds, job, day))
 }
 

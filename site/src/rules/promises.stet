@@ -3,29 +3,51 @@ import ../world/calendar { Day }
 import ../world/jobs { Job }
 import ./game { Game }
 import ./history { could_run_on, had_tea_on }
+import ./symptoms { can_run }
 import ./troubles { Ending }
+import ./workarounds { way_for }
 
-// There was a tea after the job had been traced or had failed, and the job couldn't run on that day
-// or on any that has passed since.
+// There was a tea that day, and the job had been traced or had failed before it.
+spec fn came_up_on(game: Game, job: Job, day: Day) -> Bool {
+  was_traced = any entry in game.log { entry.move == :trace(job.cable) and entry.day < day }
+  had_failed = any trouble in game.troubles {
+    trouble.symptom.job == job and trouble.symptom.day < day
+  }
+
+  had_tea_on(game.log, job.person, day) and (was_traced or had_failed)
+}
+
+spec fn is_broken_from(game: Game, job: Job, first: Day) -> Bool {
+  every day in first..game.today { not could_run_on(game.log, game.workarounds, job, day) }
+}
+
+// The job came up at a tea, and couldn't run on that day or on any that has passed since.
 pub spec fn is_still_owed(game: Game, job: Job) -> Bool {
   any tea in 0..game.today {
-    had_tea_on(game.log, job.person, tea)
-      and ((any entry in game.log { entry.move == :trace(job.cable) and entry.day < tea })
-        or any trouble in game.troubles {
-          trouble.symptom.job == job and trouble.symptom.day < tea
-        })
-      and every day in tea..game.today { not could_run_on(game.log, game.workarounds, job, day) }
+    came_up_on(game, job, tea) and is_broken_from(game, job, tea)
   }
+}
+
+fn was_working_on(game: Game, job: Job, day: Day) -> Bool {
+  claim result == could_run_on(game.log, game.workarounds, job, day)
+
+  way = way_for(game.workarounds.filter(made => made.day <= day), job)
+  can_run(game.log.filter(entry => entry.day <= day), job, way)
 }
 
 // A tea ends in a promise for each job that's known to be broken, and for which it finds no way.
 pub fn was_promised_on(game: Game, job: Job, day: Day) -> Bool {
+  claim result
+    == (came_up_on(game, job, day)
+      and (not could_run_on(game.log, game.workarounds, job, day) or coped_on(game, job, day)))
+
   had_tea = game.log.any(entry => entry.move == :visit(job.person) and entry.day == day)
   was_traced = game.log.any(entry => entry.move == :trace(job.cable) and entry.day < day)
-  had_failed = game.troubles.any(trouble => trouble.symptom.job == job and trouble.symptom.day < day)
+  had_failed =
+    game.troubles.any(trouble => trouble.symptom.job == job and trouble.symptom.day < day)
   had_tea
     and (was_traced or had_failed)
-    and (not could_run_on(game.log, game.workarounds, job, day) or coped_on(game, job, day))
+    and (not was_working_on(game, job, day) or coped_on(game, job, day))
 }
 
 // Someone who had no way at tea may hear of one from a new friend, and cope alone that same day.
@@ -39,7 +61,10 @@ pub fn promise_stands(game: Game, job: Job) -> Bool {
   claim result == is_still_owed(game, job)
 
   for day in reverse 0..game.today {
-    if could_run_on(game.log, game.workarounds, job, day) { return false }
+    invariant is_broken_from(game, job, day + 1)
+
+    if was_working_on(game, job, day) { return false }
+    prove is_broken_from(game, job, day)
     if was_promised_on(game, job, day) { return true }
   }
 
