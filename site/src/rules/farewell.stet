@@ -6,7 +6,7 @@ import ../world/people { Person }
 import ./game { Game }
 import ./history { could_run_on }
 import ./knowledge { has_met, has_visited_after }
-import ./promises { is_still_owed, promise_stands }
+import ./promises { first_unkept_promise, is_still_owed }
 import ./troubles { Trouble }
 import ./wiring
 
@@ -130,8 +130,7 @@ pub fn regard(game: Game, person: Person) -> Regard {
       and failures >= 2
     :polite => is_all_working and not was_troubled and not has_met(game, person)
     :unaware(job) => job.person == person and not game.can_run(job)
-    :disappointed(job) =>
-      job.person == person and not game.can_run(job) and is_still_owed(game, job)
+    :disappointed(job) => first_unkept_promise(game, person) == job
     :hurt(job) => any trouble in game.troubles {
       trouble.symptom.job == job and was_abandoned(game, trouble)
     }
@@ -153,9 +152,8 @@ pub fn regard(game: Game, person: Person) -> Regard {
     trouble.symptom.job.person != person or not was_abandoned(game, trouble)
   }
 
-  broken = jobs_of(person).filter(job => not game.can_run(job))
-  if broken.first_where(job => promise_stands(game, job)) is some(job) { return :disappointed(job) }
-  if broken.first() is some(job) { return :unaware(job) }
+  if first_unkept_promise(game, person) is some(job) { return :disappointed(job) }
+  if jobs_of(person).first_where(job => not game.can_run(job)) is some(job) { return :unaware(job) }
   prove every job: Job {
     job.person != person or (jobs_of(person).has(job) and game.can_run(job))
   }

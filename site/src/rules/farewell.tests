@@ -2,6 +2,7 @@ import ../world/cables { link_of }
 import ../world/machines { Kind }
 import ./logbook { Move }
 import ./playing { back_on, careful_plan, finished, lapse, off, plug_in, unplug, weeks }
+import ./promises { promise_stands }
 
 test "doing nothing harms nobody and notices nobody" {
   game = finished([])

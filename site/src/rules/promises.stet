@@ -1,6 +1,7 @@
 // What the technician has promised to mend. It's worked out from the year's history.
 import ../world/calendar { Day }
 import ../world/jobs { Job }
+import ../world/people { Person }
 import ./game { Game }
 import ./history { could_run_on, had_tea_on }
 import ./symptoms { can_run }
@@ -69,4 +70,19 @@ pub fn promise_stands(game: Game, job: Job) -> Bool {
   }
 
   false
+}
+
+// Returns the first listed of their jobs that's broken while its promise stands.
+pub fn first_unkept_promise(game: Game, person: Person) -> Job? {
+  claim if result is some(job) {
+    job.person == person and not game.can_run(job) and is_still_owed(game, job)
+  }
+
+  claim every job: Job {
+    if job.person == person and not game.can_run(job) and is_still_owed(game, job) {
+      result is some(first) and Int(first) <= Int(job)
+    }
+  }
+
+  Job.all.first_where(job => job.person == person and not game.can_run(job) and promise_stands(game, job))
 }
