@@ -185,8 +185,6 @@ pub proof fn the_noticed_were_never_cut_off_twice(game: Game, first: Size, secon
   require first < second < game.troubles.size
   require game.troubles[first].symptom.job == game.troubles[second].symptom.job
   claim not regard(game, game.troubles[first].symptom.job.person).was_noticed_in_time()
-
-  prove times_failed(game, game.troubles[first].symptom.job) >= 2
 }
 
 pub fn noticed_in_time(game: Game) -> List<Person> {

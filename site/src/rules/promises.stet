@@ -62,6 +62,7 @@ pub fn promise_stands(game: Game, job: Job) -> Bool {
   claim result == is_still_owed(game, job)
 
   for day in reverse 0..game.today {
+    // The search stops at the last day on which the job could run.
     invariant is_broken_from(game, job, day + 1)
 
     if was_working_on(game, job, day) { return false }
@@ -84,5 +85,7 @@ pub fn first_unkept_promise(game: Game, person: Person) -> Job? {
     }
   }
 
-  Job.all.first_where(job => job.person == person and not game.can_run(job) and promise_stands(game, job))
+  Job.all.first_where(
+    job => job.person == person and not game.can_run(job) and promise_stands(game, job)
+  )
 }
