@@ -63,6 +63,23 @@ test "a move that two tabs saved at the same moment is made once" {
   expect tab.is_visible("48 weeks left")
 }
 
+test "an old save opens with its troubles and workarounds, and is judged by today's rules" {
+  // When this was saved, the one tea was enough for Dev to sign.
+  moves = `{"disconnect":{"machine":"dot"}},{"disconnect":{"machine":"bertha"}},{"disconnect":{"machine":"caxton"}},"wait",{"visit":"dev"},{"reconnect":{"machine":"caxton"}}`
+  waits = `,"wait"`.repeat(50)
+  tab = clock_in()
+  tab.store(:local, "year", `{"moves":[` + moves + waits + `],"opened":["memo-0","ticket-0"]}`)
+  tab.reload()
+  expect tab.texts(css("[data-signer=dev] small")) == ["Let down over the parcel labels"]
+
+  tab.click("See what you missed")
+  open_app(tab, "Staff")
+  tab.press_in("Dev", "enter")
+  expect tab.texts(css(".outcome")) == [
+    "Dev gave up on you, and found another way on Mon 18 Jan. Dev has run a lead down the stairs to CAXTON.",
+  ]
+}
+
 test "a save that can't be read gives a new year" {
   tab = clock_in()
   tab.store(:local, "year", "coffee")

@@ -1,5 +1,5 @@
 import test_tabs { css }
-import ../rules/playing { off }
+import ../rules/playing { off, unplug }
 import ../steps { clock_in, resume, have_tea, open_app, pass_weeks, switch_off }
 
 with test_tabs
@@ -59,4 +59,14 @@ test "the technician owns up to a cut only if the cable is known to be theirs" {
     == ["Stan counts on the rain forecast, every working day."]
   expect have_tea(resume([:trace(:forecast), off(:pigeon)]), "Stan")[0]
     .ends_with("You promise to mend it.")
+}
+
+test "a workaround is in plain sight before its silence is heard" {
+  tab = resume([unplug(:menu), :trace(:patterns), :wait])
+  open_app(tab, "Staff")
+  tab.press_in("Bea", "enter")
+  expect tab.is_visible("You have no idea what Bea relies on.")
+  expect tab.texts(css(".friendships li")) == ["Bea gives Noor the corner piece of the crumble."]
+  tab.press_in("Cable 10", "enter")
+  expect tab.has_text(css(".inspector"), "Bea has come to rely on it too.")
 }
