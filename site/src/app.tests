@@ -7,7 +7,7 @@ with test_tabs
 test "Len's note opens for a new game, and afterward only from the menu" {
   tab = open_tab("/")
   expect tab.is_visible("Clock in")
-  expect tab.has_text(css(".read-me"), "They'll forgive a thing breaking once, but not twice.")
+  expect tab.has_text(css(".read-me"), "People will forgive a thing breaking once, but not twice.")
   tab.press("escape")
   pass_weeks(tab, 1)
   tab.reload()

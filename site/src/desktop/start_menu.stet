@@ -58,7 +58,7 @@ view LensNote(on.close) {
           <li><b>"Quietly spare"</b>" one machine. Under my dust sheet, it passes for retired."</li>
         </ul>
         <p>
-          "When something breaks, people give you a fortnight. They'll forgive a thing breaking once, but not twice. Not all of them complain, so keep an eye on the noticeboard. Yours, Len."
+          "People will forgive a thing breaking once, but not twice. They give you a fortnight. Some won't complain, so keep an eye on the noticeboard. Yours, Len."
         </p>
         <button class="primary" on.click={on.close()}>"Clock in"</button>
       </div>
