@@ -33,7 +33,8 @@ test "mending someone's latest trouble doesn't make up for an earlier one" {
 }
 
 test "a tea that finds no way makes no amends for coping alone later" {
-  (cut, later) = ([off(:dot), off(:bertha), off(:caxton), :wait], [off(:hermes)])
+  // DOT stays on, or Bea would take Noor's help before Dev came to know her.
+  (cut, later) = ([unplug(:labels), off(:bertha), off(:caxton), :wait], [off(:hermes)])
   game = finished(cut + [Move.visit(:dev)] + later)
   expect game.troubles[0].ending?.outcome == :coped and regard(game, :dev) == :hurt(:labels)
   expect regard(finished(cut + weeks(1) + later), :dev) == :hurt(:labels)

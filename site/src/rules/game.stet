@@ -13,7 +13,9 @@ import ./refusals { Refusal }
 import ./symptoms { can_run, symptom_on }
 import ./troubles { Ending, Outcome, Trouble }
 import ./wiring
-import ./workarounds { Way, Workaround, choices_only_grow, choose, knows_of, way_for }
+import ./workarounds {
+  Way, Workaround, choose, is_free, knowledge_only_grows, knows_of, way_for, would_serve,
+}
 
 part mid_day
 
@@ -58,6 +60,14 @@ pub type Game {
   // Every workaround uses a person or a machine that its inventor knew at the time.
   claim every i in 0..@workarounds.size {
     knows_of(@workarounds[..i], @workarounds[i].job.person, @workarounds[i].way)
+  }
+  // No colleague ever holds two jobs, and no cable is ever lent to two.
+  claim every job: Job {
+    every other: Job {
+      if job != other and way_for(@workarounds, job) is some(:by_hand(_) | :borrow(_)) {
+        way_for(@workarounds, other) != way_for(@workarounds, job)
+      }
+    }
   }
 
 // Nobody suffers on a day by which the technician had disconnected nothing.
@@ -109,9 +119,16 @@ pub spec fn Game.has_missed_nothing(self) -> Bool {
   }
 }
 
-// The job is broken, and its person knows of a way that would work.
+// The job is broken, and its person knows of a way that's free and would work.
 spec fn Game.could_work_around(self, job: Job) -> Bool {
   not @can_run(job) and choose(@log, @workarounds, job) is not none
+}
+
+// Every way that they knew of by the time of `earlier`, and that works, is taken.
+spec fn Game.has_no_way(self, job: Job, earlier: [Workaround]) -> Bool {
+  every way: Way {
+    not (would_serve(@log, earlier, job, way) and is_free(@workarounds, way))
+  }
 }
 
 // The technician has traced the job's cable, or else its person has a failure to tell of.
@@ -157,10 +174,11 @@ pub fn Game.play(edit self, move: Move) -> Bool {
     }
   }
 
-  // Nobody waits beyond the fortnight who knew of a way when the move began.
+  // Nobody waits beyond the fortnight who knew, when the move began, of a way that's free and
+  // works.
   claim every job: Job {
     if old @today <= min(@today - 1, last_day) and @is_overdue(job, min(@today - 1, last_day)) {
-      choose(@log, old @workarounds, job) is none
+      @has_no_way(job, old @workarounds)
     }
   }
 
@@ -186,18 +204,12 @@ pub fn Game.play(edit self, move: Move) -> Bool {
 
     invariant every job: Job {
       if old @today <= min(@today - 1, last_day) and @is_overdue(job, min(@today - 1, last_day)) {
-        choose(@log, old @workarounds, job) is none
+        @has_no_way(job, old @workarounds)
       }
     }
 
     invariant @today == old @today + passed
     invariant if old @has_missed_nothing() { @has_missed_nothing() }
-
-    prove every job: Job {
-      if choose(@log, @workarounds, job) is none { choose(@log, old @workarounds, job) is none }
-    } by {
-      choices_only_grow(@log, old @workarounds, @workarounds, job)
-    }
 
     @pass_day(if passed == 0 and move is :visit(person) { person } else { none })
   }
@@ -253,7 +265,7 @@ fn Game.have_tea(edit self, person: Person, day: Day) {
       knowledge.knows_far_end(self, cable) == knowledge.knows_far_end(old self, cable)
     }
 
-    invariant every other: Job {
+    invariant every other in jobs_of(person) {
       if knowledge.knows_far_end(old self, other.cable) and old @could_work_around(other) {
         @was_helped_with(other, day) or @could_work_around(other)
       }
@@ -284,7 +296,9 @@ fn Game.talk_over(edit self, job: Job, day: Day) {
   claim every other: Job { @can_run(other) == (other == job or old @can_run(other)) }
   claim every made in @workarounds { (old @workarounds).has(made) or made.job == job }
   claim every other: Job {
-    if other != job and old @could_work_around(other) { @could_work_around(other) }
+    if other != job and other.person == job.person and old @could_work_around(other) {
+      @could_work_around(other)
+    }
   }
 
   claim every other: Job {
@@ -312,7 +326,7 @@ fn Game.pass_day(edit self, host: Person?) {
     host is not none or @troubles == old @troubles
   } else {
     every job: Job {
-      if @is_overdue(job, old @today) { choose(@log, old @workarounds, job) is none }
+      if @is_overdue(job, old @today) { @has_no_way(job, old @workarounds) }
     }
   }
 
@@ -342,13 +356,11 @@ fn Game.pass_day(edit self, host: Person?) {
     invariant @keeps_the_past(old self, day)
     invariant @is_no_worse_than(after_tea, day)
     invariant every other: Job {
-      if Int(other) < done and @is_overdue(other, day) {
-        choose(@log, old @workarounds, other) is none
-      }
+      if Int(other) < done and @is_overdue(other, day) { @has_no_way(other, old @workarounds) }
     }
 
     @follow_up(job, day)
-    proof choices_only_grow(@log, old @workarounds, @workarounds, job)
+    proof knowledge_only_grows(old @workarounds, @workarounds, job.person)
     @attempt(job, day)
   }
 }
@@ -399,7 +411,7 @@ fn Game.follow_up(edit self, job: Job, day: Day) {
   }
 }
 
-// Returns false if the job's person knows of no way that would work.
+// Returns false if the job's person knows of no way that's free and would work.
 fn Game.work_around(edit self, job: Job, day: Day) -> Bool {
   proved require @is_during(day) and not @has_failed_on(job, day) and not @can_run(job)
   proved require had_occasion(job, day, @log, @troubles)
@@ -416,9 +428,11 @@ fn Game.work_around(edit self, job: Job, day: Day) -> Bool {
   }
 
   claim every other: Job {
-    if other != job and old @could_work_around(other) { @could_work_around(other) }
+    if other.cable.kind() != job.cable.kind() and old @could_work_around(other) {
+      @could_work_around(other)
+    }
   } by {
-    choices_only_grow(@log, old @workarounds, @workarounds, other)
+    knowledge_only_grows(old @workarounds, @workarounds, other.person)
   }
 
   way = choose(@log, @workarounds, job) else return false

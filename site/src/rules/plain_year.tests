@@ -40,6 +40,7 @@ pub data PlainYear {
   last_runs: Map<Job, Day> = Map(),
   last_traffic: Map<Cable, Day> = Map(),
   habits: Map<Job, Way> = Map(),
+  taken: Set<Way> = Set(),
   introduced: Set<(Person, Person)> = Set(),
   met: Set<Person> = Set(),
   traced: Set<Cable> = Set(),
@@ -191,7 +192,7 @@ pub fn PlainYear.would_ask(self, person: Person, other: Person) -> Bool {
   person != other and (are_acquainted(person, other) or @introduced.has((person, other)))
 }
 
-// Tries a lead, then a loan, and then a favor. Returns false if none of them works.
+// Tries a lead, then a loan, and then a favor. Returns false if none of them is free and works.
 fn PlainYear.invent(edit self, job: Job) -> Bool {
   (person, kind) = (job.person, job.cable.first_machine.kind)
   var ideas = List<(Way, Person?)>()
@@ -211,10 +212,13 @@ fn PlainYear.invent(edit self, job: Job) -> Bool {
     if other.knack == kind and @would_ask(person, other) { ideas.push((:by_hand(other), other)) }
   }
 
-  (way, helper) = ideas.first_where(idea => @basement.works(idea.0)) else return false
+  (way, helper) =
+    ideas.first_where(idea => not @taken.has(idea.0) and @basement.works(idea.0)) else return false
+  if @habits.get(job) is some(dropped) { _ = @taken.swap_remove(dropped) }
   @habits[job] = way
   @workarounds.push(Workaround { day: @today, job, way })
   if helper is some(friend) {
+    @taken.add(way)
     @introduce(person, friend)
     @introduce(friend, person)
   }

@@ -17,6 +17,9 @@ pub fn weeks(count: Size) -> List<Move> { List.filled(count, Move.wait) }
 // The cable is out for a week, and then back in for one.
 pub fn lapse(cable: Cable) -> List<Move> { [unplug(cable), :wait, plug_in(cable), :wait] }
 
+// Stan takes on the oven timer at this tea, on 11 January. It's then 18 January.
+pub fn stan_helps_bea() -> List<Move> { [unplug(:ovens), :wait, :visit(:bea)] }
+
 // Plays moves that should all be allowed.
 pub fn played(moves: [Move]) -> Game {
   var game = Game()

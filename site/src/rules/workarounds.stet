@@ -20,6 +20,9 @@ pub fn Way.helper(self) -> Person? {
   }
 }
 
+// A lead asks nothing of anyone, so it's the one way that isn't a favour.
+pub fn Way.is_favour(self) -> Bool { self is not :lead(_) }
+
 // Returns the first part of the chain that this way depends on.
 pub fn Way.start(self) -> Part? {
   match self {
@@ -38,6 +41,19 @@ pub fn Way.works(self, log: [Entry]) -> Bool {
 pub fn way_for(workarounds: [Workaround], job: Job) -> Way? {
   workarounds.last_where(workaround => workaround.job == job)?.way
 }
+
+// Returns the job that has taken this favour. It stays taken even while it doesn't work.
+pub fn taken_by(workarounds: [Workaround], way: Way) -> Job? {
+  claim if result is some(job) { way is not :lead(_) and way_for(workarounds, job) == way }
+  claim if result is none {
+    way is :lead(_) or every job: Job { way_for(workarounds, job) != way }
+  }
+
+  if not way.is_favour() { return none }
+  Job.all.first_where(job => way_for(workarounds, job) == way)
+}
+
+pub fn is_free(workarounds: [Workaround], way: Way) -> Bool { taken_by(workarounds, way) is none }
 
 // Two people are friends for good once either has helped the other.
 pub fn are_friends(workarounds: [Workaround], a: Person, b: Person) -> Bool {
@@ -112,9 +128,14 @@ fn as_ways(machines: [Machine], lenders: [Job], helpers: [Person]) -> List<Way> 
     + helpers.map(person => Way.by_hand(person))
 }
 
+// The job's person knows of this way, and it would do the job if it were free.
+pub spec fn would_serve(log: [Entry], workarounds: [Workaround], job: Job, way: Way) -> Bool {
+  suits(way, job) and knows_of(workarounds, job.person, way) and way.works(log)
+}
+
 pub fn choose(log: [Entry], workarounds: [Workaround], job: Job) -> Way? {
   claim if result is some(way) { knows_of(workarounds, job.person, way) and way.works(log) }
-  claim if result is some(way) { suits(way, job) }
+  claim if result is some(way) { suits(way, job) and is_free(workarounds, way) }
 
   // Nobody turns to themselves, or to a stranger whom no friend could have introduced.
   claim if result?.helper() is some(helper) {
@@ -128,22 +149,22 @@ pub fn choose(log: [Entry], workarounds: [Workaround], job: Job) -> Way? {
   // Nobody runs a lead to a machine that they've never seen.
   claim if result is some(:lead(machine)) { knows_machine(job.person, machine) }
 
-  // Nobody goes without while they know of a way that would work.
+  // Nobody goes without while they know of a way that's free and would work.
   claim if result is none {
-    every way in ways_to_do(job) {
-      not (knows_of(workarounds, job.person, way) and way.works(log))
+    every way: Way {
+      not (would_serve(log, workarounds, job, way) and is_free(workarounds, way))
     }
   }
 
-  ways_to_do(job).first_where(way => knows_of(workarounds, job.person, way) and way.works(log))
+  ways_to_do(job).first_where(
+    way => knows_of(workarounds, job.person, way) and way.works(log) and is_free(workarounds, way)
+  )
 }
 
-// Nobody loses a way of getting by because of a new workaround.
-pub proof fn choices_only_grow(log: [Entry], before: [Workaround], after: [Workaround], job: Job) {
+// Nobody forgets a person or a machine.
+pub proof fn knowledge_only_grows(before: [Workaround], after: [Workaround], person: Person) {
   require every made in before { after.has(made) }
-  claim if choose(log, before, job) is not none { choose(log, after, job) is not none }
-
-  if choose(log, before, job) is some(way) {
-    prove knows_of(after, job.person, way) and ways_to_do(job).has(way)
+  claim every way: Way {
+    if knows_of(before, person, way) { knows_of(after, person, way) }
   }
 }
