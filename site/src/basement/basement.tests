@@ -1,6 +1,6 @@
 import test_tabs { css }
-import ../rules/playing { off }
-import ../steps { clock_in, resume, pass_weeks, switch_off }
+import ../rules/playing { back_on, off }
+import ../steps { clock_in, have_tea, resume, pass_weeks, switch_off }
 import ../world/cables { Cable }
 import ../world/machines { Machine }
 
@@ -122,4 +122,11 @@ test "the keyboard can make every choice that the pointer can, which is any part
     expect tab.texts(css(".inspector h3")) == ["Choose a machine or a cable"]
     expect tab.count(css(".dimmed")) == 0 and tab.is_focused(title)
   }
+}
+
+test "a lead leaves the drawing at tea, and not when its job's cable is mended" {
+  tab = resume([off(:dot), :wait, :visit(:dev), back_on(:dot), :wait])
+  expect tab.count(css(".lead")) == 1
+  _ = have_tea(tab, "Dev")
+  expect tab.count(css(".lead")) == 0 and tab.count(css(".way")) == 0
 }

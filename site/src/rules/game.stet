@@ -55,11 +55,18 @@ pub type Game {
   claim every made in @workarounds {
     made.day < @today and had_occasion(made.job, made.day, @log, @troubles)
   }
-  // A workaround is only made for a broken job, is of that job's kind, and works on its day.
+  // Nothing is handed back except over tea.
+  claim every made in @workarounds {
+    if made.way is none { had_tea_on(@log, made.job.person, made.day) }
+  }
+  // A workaround is only made for a broken job, is of that job's kind, and works on its day. It's
+  // only handed back when the job's own chain is whole.
   claim every i in 0..@workarounds.size { is_called_for(@workarounds[i], @workarounds[..i], @log) }
   // Every workaround uses a person or a machine that its inventor knew at the time.
   claim every i in 0..@workarounds.size {
-    knows_of(@workarounds[..i], @workarounds[i].job.person, @workarounds[i].way)
+    if @workarounds[i].way is some(way) {
+      knows_of(@workarounds[..i], @workarounds[i].job.person, way)
+    }
   }
   // No colleague ever holds two jobs, and no cable is ever lent to two.
   claim every job: Job {
@@ -87,6 +94,8 @@ pub fn Game.is_over(self) -> Bool { @weeks_left() <= 0 }
 pub fn Game.way_for(self, job: Job) -> Way? { way_for(@workarounds, job) }
 
 pub fn Game.can_run(self, job: Job) -> Bool { can_run(@log, job, @way_for(job)) }
+
+fn Game.has_own_chain(self, job: Job) -> Bool { not wiring.is_broken(@log, :cable(job.cable)) }
 
 pub fn Game.refusal(self, move: Move) -> Refusal? { refusals.refusal(@log, @today, move) }
 
@@ -174,6 +183,11 @@ pub fn Game.play(edit self, move: Move) -> Bool {
     }
   }
 
+  // A tea leaves no workaround on a job of theirs whose own chain is whole.
+  claim every job: Job {
+    if result and move == :visit(job.person) and @has_own_chain(job) { @way_for(job) is none }
+  }
+
   // Nobody waits beyond the fortnight who knew, when the move began, of a way that's free and
   // works.
   claim every job: Job {
@@ -230,9 +244,28 @@ pub fn replay(moves: [Move]) -> Game {
   game
 }
 
+// Over tea, each job of theirs whose own chain is whole drops its workaround.
+fn Game.hand_back(edit self, person: Person, day: Day) {
+  proved require @is_during(day) and had_tea_on(@log, person, day)
+  proved require every job: Job { @awaits_turn(job, day) }
+  claim identical(self, Game { ..old self, workarounds: @workarounds })
+  claim every job: Job { @awaits_turn(job, day) }
+  claim @keeps_the_past(old self, day) and @is_no_worse_than(old self, day)
+  claim every job: Job {
+    @way_for(job)
+      == if job.person == person and @has_own_chain(job) { none } else { old @way_for(job) }
+  }
+
+  for job in jobs_of(person) {
+    if @has_own_chain(job) and @way_for(job) is not none {
+      @workarounds.push(Workaround { day, job, way: none })
+    }
+  }
+}
+
 // Over tea, people own up to their troubles, and the technician owns up to any cut that's known to
 // be theirs. Then the two look for a workaround together.
-fn Game.have_tea(edit self, person: Person, day: Day) {
+fn Game.look_for_ways(edit self, person: Person, day: Day) {
   proved require @is_during(day) and had_tea_on(@log, person, day)
   proved require every job: Job { @awaits_turn(job, day) }
   claim (@today, @log) == old (@today, @log) and every job: Job { @awaits_turn(job, day) }
@@ -340,7 +373,8 @@ fn Game.pass_day(edit self, host: Person?) {
 
   prove every job: Job { @could_work_around(job) == old @could_work_around(job) }
   if host is some(person) {
-    @have_tea(person, day)
+    @hand_back(person, day)
+    @look_for_ways(person, day)
     prove every job in jobs_of(person) {
       if old @comes_up_at_tea(job) and old @could_work_around(job) { @was_helped_with(job, day) }
     }
@@ -469,7 +503,7 @@ fn Game.record_run(edit self, job: Job, day: Day) {
   }
 }
 
-// People keep to a workaround for as long as it works, even once their own cable is mended.
+// Until it's handed back, people use a workaround that works, even once their own cable is mended.
 pub fn Game.chain_in_use(self, job: Job) -> List<Part> {
   if @way_for(job) is some(way) and way.works(@log) {
     return wiring.chain(@log, way.start() else return [])

@@ -6,6 +6,7 @@ import ../world/people { Person }
 import ./logbook { Entry }
 import ./symptoms { Symptom, can_run, is_explained_by }
 import ./troubles { Ending, Trouble }
+import ./wiring { is_broken }
 import ./workarounds { Way, Workaround, suits, way_for }
 
 // Moves are made first thing in the morning, so this is the log as it stood all that day.
@@ -25,7 +26,7 @@ pub spec fn had_tea_on(log: [Entry], person: Person, day: Day) -> Bool {
 }
 
 pub spec fn was_worked_around_on(workarounds: [Workaround], job: Job, day: Day) -> Bool {
-  any made in workarounds { made.job == job and made.day == day }
+  any made in workarounds { made.job == job and made.day == day and made.way is not none }
 }
 
 // The trouble had begun by the end of that day, and hadn't ended.
@@ -40,11 +41,15 @@ pub spec fn is_traceable(symptom: Symptom, log: [Entry]) -> Bool {
     and every at in 0..log.size { (at < symptom.log_size) == (log[at].day <= symptom.day) }
 }
 
-// On its day the job couldn't run, even by an earlier workaround, and this way could do it.
+// On its day the job couldn't run, even by an earlier workaround, and this way could do it. Or
+// else it had a workaround to hand back, and its own chain was whole.
 pub spec fn is_called_for(made: Workaround, earlier: [Workaround], log: [Entry]) -> Bool {
-  not can_run(log_on(log, made.day), made.job, way_for(earlier, made.job))
-    and suits(made.way, made.job)
-    and made.way.works(log_on(log, made.day))
+  (then, before) = (log_on(log, made.day), way_for(earlier, made.job))
+  if made.way is some(way) {
+    not can_run(then, made.job, before) and suits(way, made.job) and way.works(then)
+  } else {
+    before is not none and not is_broken(then, :cable(made.job.cable))
+  }
 }
 
 // The job's person had tea that day, or else had been waiting for a fortnight.

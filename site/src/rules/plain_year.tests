@@ -118,6 +118,13 @@ pub fn PlainYear.play(edit self, move: Move) -> Bool {
 // Going round once for each of their jobs is enough for every new friend to be asked.
 pub fn PlainYear.have_tea(edit self, person: Person) {
   theirs = Job.all.filter(job => job.person == person)
+  for job in theirs {
+    if @habits.has(job) and @basement.causes(job, none).is_empty() {
+      @drop_habit(job)
+      @workarounds.push(Workaround { day: @today, job, way: none })
+    }
+  }
+
   for _ in theirs {
     for job in theirs { @talk_over(job) }
   }
@@ -214,7 +221,7 @@ fn PlainYear.invent(edit self, job: Job) -> Bool {
 
   (way, helper) =
     ideas.first_where(idea => not @taken.has(idea.0) and @basement.works(idea.0)) else return false
-  if @habits.get(job) is some(dropped) { _ = @taken.swap_remove(dropped) }
+  @drop_habit(job)
   @habits[job] = way
   @workarounds.push(Workaround { day: @today, job, way })
   if helper is some(friend) {
@@ -224,6 +231,10 @@ fn PlainYear.invent(edit self, job: Job) -> Bool {
   }
 
   true
+}
+
+fn PlainYear.drop_habit(edit self, job: Job) {
+  if @habits.swap_remove(job) is some(way) { _ = @taken.swap_remove(way) }
 }
 
 fn PlainYear.introduce(edit self, person: Person, friend: Person) {

@@ -10,7 +10,8 @@ import ./wiring
 // job, or have a colleague do the work by hand.
 pub type Way = lead(Machine) | borrow(Job) | by_hand(Person)
 
-pub data Workaround { day: Day, job: Job, way: Way }
+// From this day the job is done in this way. If that's none, its workaround was handed back.
+pub data Workaround { day: Day, job: Job, way: Way? }
 
 pub fn Way.helper(self) -> Person? {
   match self {
@@ -37,7 +38,7 @@ pub fn Way.works(self, log: [Entry]) -> Bool {
   not wiring.is_broken(log, start)
 }
 
-// A workaround becomes a habit, so it lasts until another replaces it.
+// A workaround becomes a habit, so it lasts until another replaces it or it's handed back.
 pub fn way_for(workarounds: [Workaround], job: Job) -> Way? {
   workarounds.last_where(workaround => workaround.job == job)?.way
 }
@@ -58,7 +59,7 @@ pub fn is_free(workarounds: [Workaround], way: Way) -> Bool { taken_by(workaroun
 // Two people are friends for good once either has helped the other.
 pub fn are_friends(workarounds: [Workaround], a: Person, b: Person) -> Bool {
   workarounds.any(workaround => {
-    (helped, helper) = (workaround.job.person, workaround.way.helper())
+    (helped, helper) = (workaround.job.person, workaround.way?.helper())
     (helped == a and helper == b) or (helped == b and helper == a)
   })
 }
@@ -67,7 +68,7 @@ pub fn are_friends(workarounds: [Workaround], a: Person, b: Person) -> Bool {
 pub fn friendships(workarounds: [Workaround]) -> List<(Person, Person)> {
   var pairs = List<(Person, Person)>()
   for at, made in workarounds {
-    helper = made.way.helper() else continue
+    helper = made.way?.helper() else continue
     if not are_friends(workarounds[..at], made.job.person, helper) {
       pairs.push((made.job.person, helper))
     }

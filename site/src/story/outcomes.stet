@@ -23,7 +23,7 @@ pub fn move_in_words(move: Move) -> Text {
   }
 }
 
-table equipment(kind: Kind) -> Str {
+pub table equipment(kind: Kind) -> Str {
   :print   => "printer"
   :records => "terminal"
   :phone   => "phone line"
@@ -83,9 +83,10 @@ pub fn outcome_in_words(game: Game, trouble: Trouble) -> Text {
     :coped => "{job.person.title} gave up on you, and found another way on {date}."
   }
 
-  made = game.workarounds.first_where(other => other.job == job and other.day == ending.day)
-    else panic("a trouble that wasn't mended ends with a workaround")
-  var report = "{opening} {way_in_words(job.person, made.way)}"
+  way = game.workarounds.first_where(
+    made => made.job == job and made.day == ending.day and made.way is not none
+  )?.way else panic("a trouble that wasn't mended ends with a workaround")
+  var report = "{opening} {way_in_words(job.person, way)}"
   if awaits_amends(game, trouble) and not game.is_over() {
     report.add(" A cup of tea might make amends.")
   }

@@ -2,11 +2,11 @@
 import ../rules/game { Game }
 import ../rules/knowledge { has_heard }
 import ../rules/promises { coped_on, was_promised_on }
-import ../rules/workarounds { Way }
+import ../rules/workarounds { Way, Workaround }
 import ../world/calendar { Day }
 import ../world/jobs { Job, jobs_of }
 import ../world/people { Person }
-import ./outcomes { way_in_words }
+import ./outcomes { equipment, way_in_words }
 
 pub table small_talk(person: Person) -> Str {
   :maureen => "Twenty-six years, and never a brown envelope late. People have standing orders, you see. And once a year I write to the Queen, in a manner of speaking."
@@ -45,6 +45,10 @@ pub fn news(before: Game, after: Game, person: Person) -> List<Text> {
 
     if found_together(after, job, before.today) is some(way) {
       lines.push("You find another way for {job.title}. {way_in_words(person, way)}")
+    } else if before.way_for(job) is some(way) and was_handed_back(after, job, before.today) {
+      lines.push(
+        "{person.title} no longer needs another way for {job.title}, and {handing_back(way)}."
+      )
     } else if was_promised_on(after, job, before.today) {
       lines.push("{person.title} knows no other way to manage {job.title}. You promise to mend it.")
     } else {
@@ -58,4 +62,16 @@ pub fn news(before: Game, after: Game, person: Person) -> List<Text> {
 fn found_together(game: Game, job: Job, day: Day) -> Way? {
   if coped_on(game, job, day) { return none }
   game.workarounds.first_where(made => made.job == job and made.day == day)?.way
+}
+
+fn was_handed_back(game: Game, job: Job, day: Day) -> Bool {
+  game.workarounds.has(Workaround { day, job, way: none })
+}
+
+fn handing_back(way: Way) -> Text {
+  match way {
+    :lead(machine) => "takes up the lead to {machine.title}"
+    :borrow(job) => "hands back {job.person.title}'s {equipment(job.cable.kind())}"
+    :by_hand(helper) => "hands the favour back to {helper.title}"
+  }
 }

@@ -1,8 +1,9 @@
 import ../rules/farewell { regard }
 import ../rules/logbook { Move }
 import ../rules/plain_year { PlainYear }
-import ../rules/playing { off, played, weeks }
+import ../rules/playing { off, played, plug_in, unplug, weeks }
 import ../rules/random_years { random_year }
+import ../world/cables { Cable }
 import ./outcomes { outcome_in_words }
 
 test "tea takes no credit, and makes no amends, for a way that someone finds alone later that day" {
@@ -43,6 +44,28 @@ test "tea tells of a way that comes from a friend who was made at that tea" {
     == "You found another way together, on Mon 1 Mar. Colin shares Kit's timer."
 }
 
+test "tea tells of each kind of workaround that's handed back" {
+  (cable, person, report) = each(
+    (
+      Cable.labels,
+      Person.dev,
+      "Dev no longer needs another way for the parcel labels, and takes up the lead to BERTHA.",
+    ),
+    (
+      :menu,
+      :bea,
+      "Bea no longer needs another way for the canteen menu, and hands back Noor's printer.",
+    ),
+    (
+      :ovens,
+      :bea,
+      "Bea no longer needs another way for the oven timer, and hands the favour back to Stan.",
+    ),
+  )
+  mended = [unplug(cable), :wait, :visit(person), plug_in(cable)]
+  expect news(played(mended), played(mended + [Move.visit(person)]), person).has(report)
+}
+
 test "every tea in a random year confesses just the untold silences, and tells just what it did" {
   set_time_limit(120s)
   var game = Game(), model = PlainYear {}
@@ -65,8 +88,12 @@ fn expected_news(model: PlainYear, person: Person) -> List<Text> {
       lines.push("“{confession(job)}”")
     }
 
-    if made.first_where(other => other.job == job) is some(new) {
-      lines.push("You find another way for {job.title}. {way_in_words(person, new.way)}")
+    if made.first_where(other => other.job == job)?.way is some(way) {
+      lines.push("You find another way for {job.title}. {way_in_words(person, way)}")
+    } else if model.habits.get(job) is some(way) and not after.habits.has(job) {
+      lines.push(
+        "{person.title} no longer needs another way for {job.title}, and {handing_back(way)}."
+      )
     } else if after.known_cables.has(job.cable) and after.is_down(job) {
       lines.push("{person.title} knows no other way to manage {job.title}. You promise to mend it.")
     } else {
