@@ -60,7 +60,7 @@ test "after every move of a random year, the game agrees with the model" {
   }
 }
 
-test "those years reach every refusal, ending, regard and verdict" {
+test "those years reach every refusal, ending, regard and verdict, and a hand-back" {
   set_time_limit(120s)
   var refusals = Set<Refusal>(), games = List<Game>()
   for seed in 0..years {
@@ -75,11 +75,16 @@ test "those years reach every refusal, ending, regard and verdict" {
   expect refusals == Set.of(Refusal.all)
   expect Set.of(games.map(quota_result)).size == 3
 
-  // Mending and helping can be in time or late, and coping is always late.
+  // Mending, helping and resuming can be in time or late, and coping is always late.
   endings = games
     .flat_map(game => game.troubles)
     .filter_map(trouble => (try trouble.ending?.outcome, trouble.was_left_too_long(364)))
-  expect Set.of(endings).size == 5
+  expect Set.of(endings.filter(ending => ending.0 is not :resumed(_))).size == 5
+  for is_late in [false, true] {
+    expect endings.any(ending => ending.0 is :resumed(_) and ending.1 == is_late)
+  }
+
+  expect games.any(game => game.workarounds.any(made => made.way is none))
 
   regards = games.flat_map(game => Person.all.map(person => regard(game, person)))
   expect regards.has(:fond) and regards.has(:polite)

@@ -41,7 +41,7 @@ spec fn times_failed(game: Game, job: Job) -> Int {
   game.troubles.count(trouble => trouble.symptom.job == job)
 }
 
-// The technician mended it or helped with it, within the fortnight.
+// The technician mended it or helped with it, or its helper had time again, within the fortnight.
 spec fn was_answered_in_time(trouble: Trouble) -> Bool {
   trouble.ending is some(ending)
     and ending.outcome != :coped
@@ -118,7 +118,7 @@ pub fn regard(game: Game, person: Person) -> Regard {
     :thankful(job) => job.person == person
       and not has_met(game, person)
       and any trouble in game.troubles {
-        trouble.symptom.job == job and trouble.ending?.outcome == :mended
+        trouble.symptom.job == job and trouble.ending?.outcome is some(:mended | :resumed(_))
       }
     :forgiving(job) => job.person == person and is_all_working and any trouble in game.troubles {
       trouble.symptom.job == job and not was_answered_in_time(trouble)

@@ -1,7 +1,9 @@
 import ../world/cables { link_of }
 import ../world/machines { Kind }
 import ./logbook { Move }
-import ./playing { back_on, careful_plan, finished, lapse, off, plug_in, unplug, weeks }
+import ./playing {
+  back_on, careful_plan, finished, lapse, off, outright_win, plug_in, unplug, weeks,
+}
 import ./promises { promise_stands }
 
 test "doing nothing harms nobody and notices nobody" {
@@ -66,12 +68,19 @@ test "there's time to meet the quota on paper and notice everyone" {
   expect quota_result(game) == :met_on_paper and noticed_in_time(game).size == 12
 }
 
-test "with warnings, eight can really go and everyone still be noticed" {
+test "leaving the heater to Stan lets Miss Marlow down, since it's needed in his busy month" {
   last_machine: List<Move> = [
     :trace(:lemon_tree), :trace(:franking), :uncover, off(:tock), :visit(:kit),
   ]
   game = finished(careful_plan() + last_machine + Person.all.map(person => Move.visit(person)))
+  expect quota_result(game) == :met and noticed_in_time(game).size == 11
+  expect regard(game, :edith) == :hurt(:lemon_tree)
+}
+
+test "with warnings, eight can really go and everyone still be noticed" {
+  game = finished(outright_win())
   expect quota_result(game) == :met and noticed_in_time(game).size == 12
+  expect game.troubles.is_empty()
 }
 
 fn has_sockets_for_every_job(kept: [Machine]) -> Bool {

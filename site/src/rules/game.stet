@@ -93,7 +93,10 @@ pub fn Game.is_over(self) -> Bool { @weeks_left() <= 0 }
 
 pub fn Game.way_for(self, job: Job) -> Way? { way_for(@workarounds, job) }
 
-pub fn Game.can_run(self, job: Job) -> Bool { can_run(@log, job, @way_for(job)) }
+pub fn Game.can_run(self, job: Job) -> Bool { @can_run_on(job, @today) }
+
+// Once a day's work has begun, `today` is already the next, which may be in another month.
+fn Game.can_run_on(self, job: Job, day: Day) -> Bool { can_run(@log, job, @way_for(job), day) }
 
 fn Game.has_own_chain(self, job: Job) -> Bool { not wiring.is_broken(@log, :cable(job.cable)) }
 
@@ -129,14 +132,14 @@ pub spec fn Game.has_missed_nothing(self) -> Bool {
 }
 
 // The job is broken, and its person knows of a way that's free and would work.
-spec fn Game.could_work_around(self, job: Job) -> Bool {
-  not @can_run(job) and choose(@log, @workarounds, job) is not none
+spec fn Game.could_work_around(self, job: Job, day: Day) -> Bool {
+  not @can_run_on(job, day) and choose(@log, @workarounds, job, day) is not none
 }
 
-// Every way that they knew of by the time of `earlier`, and that works, is taken.
-spec fn Game.has_no_way(self, job: Job, earlier: [Workaround]) -> Bool {
+// Every way that they knew of by the time of `earlier`, and that works that day, is taken.
+spec fn Game.has_no_way(self, job: Job, earlier: [Workaround], day: Day) -> Bool {
   every way: Way {
-    not (would_serve(@log, earlier, job, way) and is_free(@workarounds, way))
+    not (would_serve(@log, earlier, job, way, day) and is_free(@workarounds, way))
   }
 }
 
@@ -177,8 +180,8 @@ pub fn Game.play(edit self, move: Move) -> Bool {
     if result
         and move == :visit(job.person)
         and old @comes_up_at_tea(job)
-        and not can_run(@log, job, old @way_for(job))
-        and choose(@log, old @workarounds, job) is not none {
+        and not can_run(@log, job, old @way_for(job), old @today)
+        and choose(@log, old @workarounds, job, old @today) is not none {
       was_worked_around_on(@workarounds, job, old @today)
     }
   }
@@ -192,7 +195,7 @@ pub fn Game.play(edit self, move: Move) -> Bool {
   // works.
   claim every job: Job {
     if old @today <= min(@today - 1, last_day) and @is_overdue(job, min(@today - 1, last_day)) {
-      @has_no_way(job, old @workarounds)
+      @has_no_way(job, old @workarounds, min(@today - 1, last_day))
     }
   }
 
@@ -211,14 +214,14 @@ pub fn Game.play(edit self, move: Move) -> Bool {
       if passed > 0
           and move == :visit(job.person)
           and start.comes_up_at_tea(job)
-          and start.could_work_around(job) {
+          and start.could_work_around(job, old @today) {
         was_worked_around_on(@workarounds, job, old @today)
       }
     }
 
     invariant every job: Job {
       if old @today <= min(@today - 1, last_day) and @is_overdue(job, min(@today - 1, last_day)) {
-        @has_no_way(job, old @workarounds)
+        @has_no_way(job, old @workarounds, min(@today - 1, last_day))
       }
     }
 
@@ -274,14 +277,14 @@ fn Game.look_for_ways(edit self, person: Person, day: Day) {
 
   // Each job of theirs that's known to be broken gets a workaround, if they know of one.
   claim every job in jobs_of(person) {
-    if knowledge.knows_far_end(old self, job.cable) and old @could_work_around(job) {
+    if knowledge.knows_far_end(old self, job.cable) and old @could_work_around(job, day) {
       @was_helped_with(job, day)
     }
   }
 
   // They never leave the table knowing of a way for such a job, however they came to hear of it.
   claim every job in jobs_of(person) {
-    not (knowledge.knows_far_end(self, job.cable) and @could_work_around(job))
+    not (knowledge.knows_far_end(self, job.cable) and @could_work_around(job, day))
   }
 
   // No other job gets a workaround, since that would give away whose a cable is.
@@ -292,31 +295,35 @@ fn Game.look_for_ways(edit self, person: Person, day: Day) {
 
   // A friend who's made over one job may open a way for a job that had none.
   var unsolved = jobs_of(person)
-  while unsolved.find_where(job => @can_help_with(job)) is some(at) {
+  while unsolved.find_where(job => @can_help_with(job, day)) is some(at) {
     invariant (@today, @log) == old (@today, @log)
     invariant every cable: Cable {
       knowledge.knows_far_end(self, cable) == knowledge.knows_far_end(old self, cable)
     }
 
     invariant every other in jobs_of(person) {
-      if knowledge.knows_far_end(old self, other.cable) and old @could_work_around(other) {
-        @was_helped_with(other, day) or @could_work_around(other)
+      if knowledge.knows_far_end(old self, other.cable) and old @could_work_around(other, day) {
+        @was_helped_with(other, day) or @could_work_around(other, day)
       }
     }
 
     invariant every job in unsolved { job.person == person }
-    invariant every job in jobs_of(person) { unsolved.has(job) or @can_run(job) }
+    invariant every job in jobs_of(person) { unsolved.has(job) or @can_run_on(job, day) }
 
     @talk_over(unsolved.remove(at), day)
   }
 }
 
-fn Game.can_help_with(self, job: Job) -> Bool {
-  knowledge.is_known_broken(self, job) and choose(@log, @workarounds, job) is not none
+fn Game.can_help_with(self, job: Job, day: Day) -> Bool {
+  knowledge.knows_far_end(self, job.cable)
+    and not @can_run_on(job, day)
+    and choose(@log, @workarounds, job, day) is not none
 }
 
 fn Game.talk_over(edit self, job: Job, day: Day) {
-  proved require @is_during(day) and had_tea_on(@log, job.person, day) and @could_work_around(job)
+  proved require @is_during(day)
+    and had_tea_on(@log, job.person, day)
+    and @could_work_around(job, day)
   proved require every other: Job { @awaits_turn(other, day) }
   claim (@today, @log) == old (@today, @log) and every other: Job { @awaits_turn(other, day) }
   claim @keeps_the_past(old self, day)
@@ -326,11 +333,14 @@ fn Game.talk_over(edit self, job: Job, day: Day) {
 
   claim @was_helped_with(job, day)
   claim @is_no_worse_than(old self, day)
-  claim every other: Job { @can_run(other) == (other == job or old @can_run(other)) }
+  claim every other: Job {
+    @can_run_on(other, day) == (other == job or old @can_run_on(other, day))
+  }
+
   claim every made in @workarounds { (old @workarounds).has(made) or made.job == job }
   claim every other: Job {
-    if other != job and other.person == job.person and old @could_work_around(other) {
-      @could_work_around(other)
+    if other != job and other.person == job.person and old @could_work_around(other, day) {
+      @could_work_around(other, day)
     }
   }
 
@@ -349,7 +359,7 @@ fn Game.pass_day(edit self, host: Person?) {
   claim if old @has_missed_nothing() { @has_missed_nothing() }
   claim every made in old @workarounds { @workarounds.has(made) }
   claim every job: Job {
-    if host == job.person and old @comes_up_at_tea(job) and old @could_work_around(job) {
+    if host == job.person and old @comes_up_at_tea(job) and old @could_work_around(job, @today) {
       was_worked_around_on(@workarounds, job, old @today)
     }
   }
@@ -359,7 +369,7 @@ fn Game.pass_day(edit self, host: Person?) {
     host is not none or @troubles == old @troubles
   } else {
     every job: Job {
-      if @is_overdue(job, old @today) { @has_no_way(job, old @workarounds) }
+      if @is_overdue(job, old @today) { @has_no_way(job, old @workarounds, old @today) }
     }
   }
 
@@ -371,12 +381,17 @@ fn Game.pass_day(edit self, host: Person?) {
     }
   }
 
-  prove every job: Job { @could_work_around(job) == old @could_work_around(job) }
+  prove every job: Job {
+    @could_work_around(job, day) == old @could_work_around(job, day)
+  }
+
   if host is some(person) {
     @hand_back(person, day)
     @look_for_ways(person, day)
     prove every job in jobs_of(person) {
-      if old @comes_up_at_tea(job) and old @could_work_around(job) { @was_helped_with(job, day) }
+      if old @comes_up_at_tea(job) and old @could_work_around(job, day) {
+        @was_helped_with(job, day)
+      }
     }
 
     prove every job: Job { job.person != person or jobs_of(person).has(job) }
@@ -390,7 +405,7 @@ fn Game.pass_day(edit self, host: Person?) {
     invariant @keeps_the_past(old self, day)
     invariant @is_no_worse_than(after_tea, day)
     invariant every other: Job {
-      if Int(other) < done and @is_overdue(other, day) { @has_no_way(other, old @workarounds) }
+      if Int(other) < done and @is_overdue(other, day) { @has_no_way(other, old @workarounds, day) }
     }
 
     @follow_up(job, day)
@@ -402,12 +417,13 @@ fn Game.pass_day(edit self, host: Person?) {
 // Runs the job if it's needed. Someone who is already waiting doesn't complain a second time.
 fn Game.attempt(edit self, job: Job, day: Day) {
   proved require @is_during(day)
-  proved require @open_trouble(job) is none or not @can_run(job)
+  proved require @open_trouble(job) is none or not @can_run_on(job, day)
   claim @was_settled(job, day)
   claim @is_no_worse_than(old self, day)
   claim @unsettles_only(old self, job, day)
 
-  spec is_news = job.is_needed_on(day) and not old @can_run(job) and old @open_trouble(job) is none
+  spec is_news =
+    job.is_needed_on(day) and not old @can_run_on(job, day) and old @open_trouble(job) is none
   claim @troubles.size == old @troubles.size + if is_news { 1 } else { 0 }
   claim if is_news {
     @troubles.last() is some(new)
@@ -426,10 +442,10 @@ fn Game.attempt(edit self, job: Job, day: Day) {
 // Someone who is waiting tries again each day, and looks for another way once their patience ends.
 fn Game.follow_up(edit self, job: Job, day: Day) {
   proved require @is_during(day) and @awaits_turn(job, day)
-  claim @open_trouble(job) is none or not @can_run(job)
+  claim @open_trouble(job) is none or not @can_run_on(job, day)
   claim @is_no_worse_than(old self, day)
   claim if @open_trouble(job) is some(at) and day >= @troubles[at].symptom.day + 14 {
-    not @could_work_around(job)
+    not @could_work_around(job, day)
   }
 
   claim (@today, @log) == old (@today, @log) and @unsettles_only(old self, job, day)
@@ -438,20 +454,29 @@ fn Game.follow_up(edit self, job: Job, day: Day) {
   }
 
   at = @open_trouble(job) else return
-  if @can_run(job) {
-    @end_trouble(at, day, :mended)
+  if @can_run_on(job, day) {
+    @end_trouble(at, day, @recovery(job))
   } else if day >= @troubles[at].deadline() and @work_around(job, day) {
     @end_trouble(at, day, :coped)
   }
 }
 
+// Says why a job can run again, when nobody has found it a new way.
+fn Game.recovery(self, job: Job) -> Outcome {
+  if @way_for(job) is some(:by_hand(helper)) and not @has_own_chain(job) {
+    :resumed(helper)
+  } else {
+    :mended
+  }
+}
+
 // Returns false if the job's person knows of no way that's free and would work.
 fn Game.work_around(edit self, job: Job, day: Day) -> Bool {
-  proved require @is_during(day) and not @has_failed_on(job, day) and not @can_run(job)
+  proved require @is_during(day) and not @has_failed_on(job, day) and not @can_run_on(job, day)
   proved require had_occasion(job, day, @log, @troubles)
   claim identical(self, Game { ..old self, workarounds: @workarounds })
   claim @unsettles_only(old self, job, day) and @is_no_worse_than(old self, day)
-  claim if choose(@log, old @workarounds, job) is some(way) {
+  claim if choose(@log, old @workarounds, job, day) is some(way) {
     result and @workarounds == old @workarounds + [Workaround { day, job, way }]
   } else {
     not result and @workarounds == old @workarounds
@@ -462,14 +487,14 @@ fn Game.work_around(edit self, job: Job, day: Day) -> Bool {
   }
 
   claim every other: Job {
-    if other.cable.kind() != job.cable.kind() and old @could_work_around(other) {
-      @could_work_around(other)
+    if other.cable.kind() != job.cable.kind() and old @could_work_around(other, day) {
+      @could_work_around(other, day)
     }
   } by {
     knowledge_only_grows(old @workarounds, @workarounds, other.person)
   }
 
-  way = choose(@log, @workarounds, job) else return false
+  way = choose(@log, @workarounds, job, day) else return false
   @workarounds.push(Workaround { day, job, way })
   proof day_is_current(self, day)
   true
@@ -498,14 +523,14 @@ fn Game.end_trouble(edit self, at: Size, day: Day, outcome: Outcome) {
 
 fn Game.record_run(edit self, job: Job, day: Day) {
   @last_runs[job] = day
-  for part in @chain_in_use(job) {
+  for part in @chain_in_use(job, day) {
     if part is :cable(cable) { @last_traffic[cable] = day }
   }
 }
 
 // Until it's handed back, people use a workaround that works, even once their own cable is mended.
-pub fn Game.chain_in_use(self, job: Job) -> List<Part> {
-  if @way_for(job) is some(way) and way.works(@log) {
+pub fn Game.chain_in_use(self, job: Job, day: Day) -> List<Part> {
+  if @way_for(job) is some(way) and way.works(@log, day) {
     return wiring.chain(@log, way.start() else return [])
   }
 

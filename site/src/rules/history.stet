@@ -18,7 +18,13 @@ pub spec fn way_on(workarounds: [Workaround], job: Job, day: Day) -> Way? {
 }
 
 pub spec fn could_run_on(log: [Entry], workarounds: [Workaround], job: Job, day: Day) -> Bool {
-  can_run(log_on(log, day), job, way_on(workarounds, job, day))
+  can_run(log_on(log, day), job, way_on(workarounds, job, day), day)
+}
+
+// The job's own chain was broken that day, and this person had taken it on by hand.
+pub spec fn helper_on(log: [Entry], workarounds: [Workaround], job: Job, day: Day) -> Person? {
+  if not is_broken(log_on(log, day), :cable(job.cable)) { return none }
+  if way_on(workarounds, job, day) is some(:by_hand(helper)) { helper } else { none }
 }
 
 pub spec fn had_tea_on(log: [Entry], person: Person, day: Day) -> Bool {
@@ -46,7 +52,9 @@ pub spec fn is_traceable(symptom: Symptom, log: [Entry]) -> Bool {
 pub spec fn is_called_for(made: Workaround, earlier: [Workaround], log: [Entry]) -> Bool {
   (then, before) = (log_on(log, made.day), way_for(earlier, made.job))
   if made.way is some(way) {
-    not can_run(then, made.job, before) and suits(way, made.job) and way.works(then)
+    not can_run(then, made.job, before, made.day)
+      and suits(way, made.job)
+      and way.works(then, made.day)
   } else {
     before is not none and not is_broken(then, :cable(made.job.cable))
   }
@@ -60,7 +68,8 @@ pub spec fn had_occasion(job: Job, day: Day, log: [Entry], troubles: [Trouble]) 
 }
 
 // A trouble is mended only when its job runs, helped only over tea, and coped with only after the
-// fortnight. The last two take a workaround of that day.
+// fortnight. The last two take a workaround of that day. If it takes an earlier helper's hands to
+// run the job, the trouble counts as resumed and not as mended.
 pub spec fn is_earned(
   ending: Ending,
   symptom: Symptom,
@@ -70,7 +79,9 @@ pub spec fn is_earned(
   (job, day) = (symptom.job, ending.day)
   symptom.day < day < 7 * weeks_in_year
     and could_run_on(log, workarounds, job, day)
-    and was_worked_around_on(workarounds, job, day) == (ending.outcome != :mended)
+    and was_worked_around_on(workarounds, job, day) == (ending.outcome is :helped | :coped)
+    and (if ending.outcome == :mended { helper_on(log, workarounds, job, day) is none })
+    and (if ending.outcome is :resumed(helper) { helper_on(log, workarounds, job, day) == helper })
     and (if ending.outcome == :helped { had_tea_on(log, job.person, day) })
     and (if ending.outcome == :coped { day >= symptom.day + 14 })
 }

@@ -10,7 +10,7 @@ spec fn Game.is_during(self, day: Day) -> Bool {
 proof fn day_is_current(game: Game, day: Day) {
   require game.is_during(day)
   claim every job: Job {
-    could_run_on(game.log, game.workarounds, job, day) == game.can_run(job)
+    could_run_on(game.log, game.workarounds, job, day) == game.can_run_on(job, day)
   }
 
   claim every job: Job { way_on(game.workarounds, job, day) == game.way_for(job) }

@@ -7,27 +7,20 @@ import ../world/machines { Machine }
 import ../world/people { Person, are_acquainted, knows_machine }
 import ./farewell { Quota, Regard }
 import ./logbook { Entry, Move }
-import ./plain_basement { PlainBasement }
+import ./plain_basement { PlainBasement, month_and_date }
 import ./symptoms { Symptom }
 import ./troubles { Ending, Outcome, Trouble }
 import ./workarounds { Way, Workaround }
 
-const month_lengths = [31, 28, 31, 30, 31, 30, 31, 31, 30, 31, 30, 31]
-
 pub fn is_due(job: Job, day: Day) -> Bool {
-  var month = 0, date = 4 + day
-  while date > month_lengths[month] {
-    date -= month_lengths[month]
-    month += 1
-  }
-
+  (month, date) = month_and_date(day)
   (weekday, nth) = (day % 7, (date + 6) / 7)
   match job.schedule {
     :weekdays => weekday < 5
     :weekly(its_day) => weekday == Int(its_day)
     :monthly(its_nth, its_day) => nth == its_nth and weekday == Int(its_day)
     :yearly(its_nth, its_day, its_month) =>
-      nth == its_nth and weekday == Int(its_day) and month == Int(its_month)
+      nth == its_nth and weekday == Int(its_day) and month == Int(its_month) + 1
   }
 }
 
@@ -119,7 +112,7 @@ pub fn PlainYear.play(edit self, move: Move) -> Bool {
 pub fn PlainYear.have_tea(edit self, person: Person) {
   theirs = Job.all.filter(job => job.person == person)
   for job in theirs {
-    if @habits.has(job) and @basement.causes(job, none).is_empty() {
+    if @habits.has(job) and @basement.causes(job, none, @today).is_empty() {
       @drop_habit(job)
       @workarounds.push(Workaround { day: @today, job, way: none })
     }
@@ -151,7 +144,11 @@ fn PlainYear.work_at(edit self, job: Job) {
     waited = @today - @troubles[at].symptom.day
     if waited > 14 { @late.add(at) }
     if not @is_down(job) {
-      @close(job, :mended)
+      is_still_cut = not @basement.causes(job, none, @today).is_empty()
+      match @troubles[at].symptom.way {
+        some(:by_hand(helper)) if is_still_cut => @close(job, :resumed(helper))
+        else => @close(job, :mended)
+      }
     } else if waited >= 14 and @invent(job) {
       @close(job, :coped)
     }
@@ -162,12 +159,12 @@ fn PlainYear.work_at(edit self, job: Job) {
 }
 
 pub fn PlainYear.is_down(self, job: Job) -> Bool {
-  not @basement.causes(job, @habits.get(job)).is_empty()
+  not @basement.causes(job, @habits.get(job), @today).is_empty()
 }
 
 fn PlainYear.open(edit self, job: Job) {
   way = @habits.get(job)
-  causes = @basement.causes(job, way).map(at => at)
+  causes = @basement.causes(job, way, @today).map(at => at)
   @waiting[job] = @troubles.size
   @failures.get_or_insert(job, 0) += 1
   if job.is_quiet() { @unspoken.add(@troubles.size) } else { @known_cables.add(job.cable) }
@@ -188,7 +185,10 @@ fn PlainYear.close(edit self, job: Job, outcome: Outcome) {
 
 fn PlainYear.run(edit self, job: Job) {
   var parts = @basement.parts_under(:cable(job.cable))
-  if @habits.get(job) is some(way) and @basement.works(way) { parts = @basement.parts_for(way) }
+  if @habits.get(job) is some(way) and @basement.works(way, @today) {
+    parts = @basement.parts_for(way)
+  }
+
   @last_runs[job] = @today
   for cable in Cable.all {
     if parts.has(:cable(cable)) { @last_traffic[cable] = @today }
@@ -219,8 +219,9 @@ fn PlainYear.invent(edit self, job: Job) -> Bool {
     if other.knack == kind and @would_ask(person, other) { ideas.push((:by_hand(other), other)) }
   }
 
-  (way, helper) =
-    ideas.first_where(idea => not @taken.has(idea.0) and @basement.works(idea.0)) else return false
+  (way, helper) = ideas.first_where(
+    idea => not @taken.has(idea.0) and @basement.works(idea.0, @today)
+  ) else return false
   @drop_habit(job)
   @habits[job] = way
   @workarounds.push(Workaround { day: @today, job, way })

@@ -1,6 +1,8 @@
 // Helpers for tests that play part of a year.
 import ../world/cables { Cable }
+import ../world/calendar { short_date }
 import ../world/machines { Machine }
+import ../world/people { Person }
 import ./game { Game }
 import ./logbook { Move }
 
@@ -19,6 +21,13 @@ pub fn lapse(cable: Cable) -> List<Move> { [unplug(cable), :wait, plug_in(cable)
 
 // Stan takes on the oven timer at this tea, on 11 January. It's then 18 January.
 pub fn stan_helps_bea() -> List<Move> { [unplug(:ovens), :wait, :visit(:bea)] }
+
+// Adds waits to the moves until it's the Monday that's given, as in "1 Nov".
+pub fn until(moves: [Move], monday: Str) -> List<Move> {
+  week =
+    List.filled_by(52, week => short_date(7 * week)).find("Mon {monday}") else panic("not a Monday")
+  moves + weeks(week - moves.sum(move => move.weeks()))
+}
 
 // Plays moves that should all be allowed.
 pub fn played(moves: [Move]) -> Game {
@@ -46,4 +55,17 @@ pub fn careful_plan() -> List<Move> {
     :reroute(:stocktake, :magpie), off(:squirrel), :reroute(:birthdays, :magpie), off(:temp2),
     :reroute(:chess, :pigeon), :reroute(:night_school, :hermes), off(:gossip), :spare(:tock),
   ]
+}
+
+// Eight machines go, and everyone is noticed in time.
+pub fn outright_win() -> List<Move> {
+  others = Person.all.filter(person => person is not (:dev | :bea))
+  [
+    off(:telex), unplug(:parasols), unplug(:typing_pool), :reroute(:patterns, :bertha),
+    :reroute(:letters, :bertha), :reroute(:tax, :mother), unplug(:caxton_link),
+    :reroute(:stocktake, :magpie), :reroute(:birthdays, :magpie), :reroute(:chess, :pigeon),
+    :reroute(:night_school, :hermes), off(:caxton), off(:quill), off(:domesday), off(:squirrel),
+    off(:temp2), off(:gossip), :trace(:labels), :trace(:menu), unplug(:labels), :visit(:dev),
+    off(:dot), :visit(:bea),
+  ] + others.map(person => Move.visit(person))
 }

@@ -33,7 +33,7 @@ fn was_working_on(game: Game, job: Job, day: Day) -> Bool {
   claim result == could_run_on(game.log, game.workarounds, job, day)
 
   way = way_for(game.workarounds.filter(made => made.day <= day), job)
-  can_run(game.log.filter(entry => entry.day <= day), job, way)
+  can_run(game.log.filter(entry => entry.day <= day), job, way, day)
 }
 
 // A tea ends in a promise for each job that's known to be broken, and for which it finds no way.

@@ -8,7 +8,7 @@ import ./random_years { random_move }
 
 fn audit_job(game: Game, model: PlainBasement, job: Job, day: Day) {
   way = game.workarounds.last_where(made => made.job == job and made.day <= day)?.way
-  causes = model.causes(job, way)
+  causes = model.causes(job, way, day)
   theirs = game.troubles.filter(trouble => trouble.symptom.job == job)
   is_waiting = theirs.any(trouble => trouble.symptom.day < day < (trouble.ending?.day else 999))
   reported = theirs.filter(trouble => trouble.symptom.day == day)

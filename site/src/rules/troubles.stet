@@ -1,5 +1,6 @@
 // A trouble lasts from a symptom until its job runs again.
 import ../world/calendar { Day }
+import ../world/people { Person }
 import ./logbook { Move }
 import ./symptoms { Symptom }
 
@@ -10,8 +11,8 @@ pub const patience = 14
 claim every move: Move { 7 * move.weeks() <= patience }
 
 // The technician mended the chain, or came upstairs and helped to find a workaround, or else the
-// person coped by finding one alone.
-pub type Outcome = mended | helped | coped
+// person coped by finding one alone, or their busy helper had time again.
+pub type Outcome = mended | helped | coped | resumed(Person)
 
 pub data Ending { day: Day, outcome: Outcome }
 pub data Trouble { symptom: Symptom, ending: Ending? = none }

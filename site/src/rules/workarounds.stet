@@ -33,9 +33,14 @@ pub fn Way.start(self) -> Part? {
   }
 }
 
-pub fn Way.works(self, log: [Entry]) -> Bool {
+pub fn Way.is_connected(self, log: [Entry]) -> Bool {
   start = @start() else return true
   not wiring.is_broken(log, start)
+}
+
+// Someone who's busy does nothing by hand, but still lends their cable.
+pub fn Way.works(self, log: [Entry], day: Day) -> Bool {
+  if self is :by_hand(helper) { not helper.is_busy_on(day) } else { @is_connected(log) }
 }
 
 // A workaround becomes a habit, so it lasts until another replaces it or it's handed back.
@@ -130,12 +135,21 @@ fn as_ways(machines: [Machine], lenders: [Job], helpers: [Person]) -> List<Way> 
 }
 
 // The job's person knows of this way, and it would do the job if it were free.
-pub spec fn would_serve(log: [Entry], workarounds: [Workaround], job: Job, way: Way) -> Bool {
-  suits(way, job) and knows_of(workarounds, job.person, way) and way.works(log)
+pub spec fn would_serve(
+  log: [Entry],
+  workarounds: [Workaround],
+  job: Job,
+  way: Way,
+  day: Day,
+) -> Bool {
+  suits(way, job) and knows_of(workarounds, job.person, way) and way.works(log, day)
 }
 
-pub fn choose(log: [Entry], workarounds: [Workaround], job: Job) -> Way? {
-  claim if result is some(way) { knows_of(workarounds, job.person, way) and way.works(log) }
+pub fn choose(log: [Entry], workarounds: [Workaround], job: Job, day: Day) -> Way? {
+  claim if result is some(way) {
+    knows_of(workarounds, job.person, way) and way.works(log, day)
+  }
+
   claim if result is some(way) { suits(way, job) and is_free(workarounds, way) }
 
   // Nobody turns to themselves, or to a stranger whom no friend could have introduced.
@@ -147,18 +161,23 @@ pub fn choose(log: [Entry], workarounds: [Workaround], job: Job) -> Way? {
       })
   }
 
+  // Nobody chooses a busy helper.
+  claim if result is some(:by_hand(helper)) { not helper.is_busy_on(day) }
+
   // Nobody runs a lead to a machine that they've never seen.
   claim if result is some(:lead(machine)) { knows_machine(job.person, machine) }
 
   // Nobody goes without while they know of a way that's free and would work.
   claim if result is none {
     every way: Way {
-      not (would_serve(log, workarounds, job, way) and is_free(workarounds, way))
+      not (would_serve(log, workarounds, job, way, day) and is_free(workarounds, way))
     }
   }
 
   ways_to_do(job).first_where(
-    way => knows_of(workarounds, job.person, way) and way.works(log) and is_free(workarounds, way)
+    way => knows_of(workarounds, job.person, way)
+      and way.works(log, day)
+      and is_free(workarounds, way)
   )
 }
 

@@ -3,14 +3,14 @@ fn without(machines: [Machine]) -> List<Entry> {
 }
 
 test "Dev tries the two machines that he knows, and has nobody to ask" {
-  expect choose(without([:dot]), [], :labels) == Way.lead(:bertha)
-  expect choose(without([:dot, :mother]), [], :labels) == Way.lead(:caxton)
-  expect choose(without([:dot, :mother, :caxton]), [], :labels) is none
+  expect choose(without([:dot]), [], :labels, 0) == Way.lead(:bertha)
+  expect choose(without([:dot, :mother]), [], :labels, 0) == Way.lead(:caxton)
+  expect choose(without([:dot, :mother, :caxton]), [], :labels, 0) is none
 }
 
 test "Maureen borrows Bea's printer before she asks Joyce to type" {
-  expect choose(without([:bertha]), [], :payslips) == Way.borrow(:menu)
-  expect choose(without([:bertha, :dot]), [], :payslips) == Way.by_hand(:joyce)
+  expect choose(without([:bertha]), [], :payslips, 0) == Way.borrow(:menu)
+  expect choose(without([:bertha, :dot]), [], :payslips, 0) == Way.by_hand(:joyce)
 }
 
 test "a friendship goes both ways, and introduces the friend's acquaintances" {
@@ -18,7 +18,7 @@ test "a friendship goes both ways, and introduces the friend's acquaintances" {
   expect are_friends(history, :ines, :dev) and are_friends(history, :dev, :ines)
   expect not knows_person([], :dev, :noor) and knows_person(history, :dev, :noor)
   expect not knows_person(history, :dev, :stan) and not knows_person(history, :dev, :dev)
-  expect choose(without([:dot, :mother, :caxton]), history, :labels) == Way.by_hand(:noor)
+  expect choose(without([:dot, :mother, :caxton]), history, :labels, 0) == Way.by_hand(:noor)
 }
 
 test "a lead makes no friends" {

@@ -49,13 +49,11 @@ fn ticket(at: Size, trouble: Trouble) -> Message? {
   }
 
   if symptom.way is some(way) {
-    message.body.add(
-      if way.helper() is some(helper) {
-        " And {helper.title}'s has gone the same way."
-      } else {
-        " And my own lead has stopped helping."
-      }
-    )
+    message.body.add(match way {
+      :lead(_) => " And my own lead has stopped helping."
+      :borrow(job) => " And {job.person.title}'s has gone the same way."
+      :by_hand(helper) => " And {helper.title} has no time for it this month."
+    })
   }
 
   // A ticket comes back to the top, as a new message, when it's closed.

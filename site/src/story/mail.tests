@@ -1,6 +1,6 @@
 import ../rules/game { replay }
 import ../rules/logbook { Move }
-import ../rules/playing { back_on, finished, off, played, weeks }
+import ../rules/playing { back_on, finished, off, played, plug_in, unplug, until, weeks }
 import ../rules/random_years { random_year }
 
 fn senders_this_year(game: Game) -> List<Text> {
@@ -48,4 +48,12 @@ test "waiting for mail stops at a complaint, a closed ticket or the year's end, 
   expect weeks_until_next(played([off(:bertha)])) == 4
   expect weeks_until_next(played([off(:bertha)] + weeks(4))) == 2
   expect weeks_until_next(played(weeks(49))) == 3
+}
+
+test "a ticket says that the helper has no time, and isn't thanked when they have" {
+  moves = [Move.trace(:ovens), unplug(:ovens), :visit(:bea), plug_in(:ovens)]
+  game = played(until(moves, "29 Nov") + [unplug(:ovens), Move.wait])
+  closed =
+    inbox(game).first_where(message => message.id == "ticket-0-closed") else panic("no ticket")
+  expect closed.body.ends_with(" And Stan has no time for it this month.") and closed.reply is none
 }

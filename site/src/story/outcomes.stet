@@ -4,7 +4,7 @@ import ../rules/game { Game }
 import ../rules/logbook { Move }
 import ../rules/troubles { Trouble }
 import ../rules/workarounds { Way, friendships }
-import ../world/calendar { short_date }
+import ../world/calendar { month_of, short_date }
 import ../world/machines { Kind }
 import ../world/people { Person }
 
@@ -74,18 +74,27 @@ pub fn outcome_in_words(game: Game, trouble: Trouble) -> Text {
   require game.troubles.has(trouble)
   claim never panics
 
+  report = ending_in_words(game, trouble)
+  some(:by_hand(helper)) = trouble.symptom.way else return report
+  "{helper.title} was busy in {month_of(trouble.symptom.day).title}. {report}"
+}
+
+fn ending_in_words(game: Game, trouble: Trouble) -> Text {
+  require game.troubles.has(trouble)
+
   job = trouble.symptom.job
   ending = trouble.ending else return wait_in_words(game, trouble)
   date = short_date(ending.day)
   opening = match ending.outcome {
     :mended => return "You had it working again on {date}."
+    :resumed(helper) => return "{helper.title} had time again on {date}."
     :helped => "You found another way together, on {date}."
     :coped => "{job.person.title} gave up on you, and found another way on {date}."
   }
 
   way = game.workarounds.first_where(
     made => made.job == job and made.day == ending.day and made.way is not none
-  )?.way else panic("a trouble that wasn't mended ends with a workaround")
+  )?.way else panic("a trouble that's helped or coped with ends with a workaround")
   var report = "{opening} {way_in_words(job.person, way)}"
   if awaits_amends(game, trouble) and not game.is_over() {
     report.add(" A cup of tea might make amends.")

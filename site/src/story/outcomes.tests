@@ -1,4 +1,4 @@
-import ../rules/playing { back_on, finished, off, played, weeks }
+import ../rules/playing { back_on, finished, off, played, stan_helps_bea, unplug, until, weeks }
 
 fn first_outcome(moves: [Move]) -> Text {
   game = played(moves)
@@ -45,4 +45,20 @@ test "each of a job's troubles is told with its own workaround" {
 test "a trouble that outlasts the year was never put right" {
   game = finished([off(:pigeon)])
   expect outcome_in_words(game, game.troubles[0]) == "It was never put right."
+}
+
+test "a failure in a busy month says who was busy, however it ends" {
+  (later, report) = each(
+    (
+      weeks(0),
+      "Bea will wait until Mon 15 Nov. Mend it, or go up for tea and look for another way.",
+    ),
+    (
+      [Move.visit(:bea)] + weeks(1),
+      "You found another way together, on Mon 8 Nov. Bea shares Miss Marlow's timer.",
+    ),
+    ([unplug(:lemon_tree)] + weeks(4), "Stan had time again on Wed 1 Dec."),
+  )
+  game = played(until(stan_helps_bea(), "8 Nov") + later)
+  expect outcome_in_words(game, game.troubles[1]) == "Stan was busy in November. {report}"
 }

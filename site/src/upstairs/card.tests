@@ -24,7 +24,7 @@ test "the card tells apart who was noticed, who was let down and who has yet to 
       + weeks(31)
   )
   expect tab.texts(css(".totals li"))
-    == ["4 machines off", "1 complaint", "3 silences", "2 new friendships"]
+    == ["4 machines off", "1 complaint", "5 silences", "4 new friendships"]
   expect tab.attribute(css(".dry"), "data-person") == "colin"
   expect written_by(tab, "colin")[1..] == ["Colin", "Noticed in time"]
   expect written_by(tab, "stan")

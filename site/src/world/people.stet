@@ -1,24 +1,34 @@
 // The staff of Marlow & Daughters, umbrella makers, and whom and what they know in January.
 import json { Json }
+import ./calendar { Day, Month, last_day, month_of }
 import ./machines { Kind, Machine }
 
-// Someone with a knack can do a job of that kind by hand, for a colleague.
-pub table Person | title: Str    | role: Str           | knack: Kind? = none {
+// Someone with a knack can do a job of that kind by hand, for a colleague, except in their busy
+// month.
+pub table Person | title: Str    | role: Str           | knack: Kind? = none | busy_month: Month? = none {
   maureen        | "Maureen"     | "Wages"
   finch          | "Mr Finch"    | "Accounts"
-  edith          | "Miss Marlow" | "The last Daughter" | :records
-  joyce          | "Joyce"       | "Reception"         | :print
+  edith          | "Miss Marlow" | "The last Daughter" | :records            | :september
+  joyce          | "Joyce"       | "Reception"         | :print              | :august
   ines           | "Inês"        | "Export sales"
-  noor           | "Noor"        | "Design"            | :print
+  noor           | "Noor"        | "Design"            | :print              | :may
   colin          | "Colin"       | "Foreman"
   wilf           | "Wilf"        | "Repairs"
-  kit            | "Kit"         | "Post room"         | :phone
-  dev            | "Dev"         | "Dispatch"          | :phone
-  stan           | "Stan"        | "Night watchman"    | :clock
+  kit            | "Kit"         | "Post room"         | :phone              | :june
+  dev            | "Dev"         | "Dispatch"          | :phone              | :october
+  stan           | "Stan"        | "Night watchman"    | :clock              | :november
   bea            | "Bea"         | "Canteen"
 }
 
 pub Person is Json
+
+claim every person: Person { (person.knack is none) == (person.busy_month is none) }
+
+pub fn Person.is_busy_on(self, day: Day) -> Bool {
+  claim never panics
+
+  0 <= day <= last_day and @busy_month == month_of(day)
+}
 
 const acquaintances: List<(Person, Person)> = [
   (:maureen, :finch), (:maureen, :joyce), (:maureen, :bea), (:finch, :edith), (:finch, :ines),
