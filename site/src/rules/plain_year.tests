@@ -199,8 +199,8 @@ pub fn PlainYear.would_ask(self, person: Person, other: Person) -> Bool {
   person != other and (are_acquainted(person, other) or @introduced.has((person, other)))
 }
 
-// Tries a lead, then a loan, and then a favor. Returns false if none of them is free and works.
-fn PlainYear.invent(edit self, job: Job) -> Bool {
+// Lists the leads, the loans and then the help by hand that they know of, with who would help.
+pub fn PlainYear.ideas_for(self, job: Job) -> List<(Way, Person?)> {
   (person, kind) = (job.person, job.cable.first_machine.kind)
   var ideas = List<(Way, Person?)>()
   for machine in Machine.all {
@@ -219,6 +219,12 @@ fn PlainYear.invent(edit self, job: Job) -> Bool {
     if other.knack == kind and @would_ask(person, other) { ideas.push((:by_hand(other), other)) }
   }
 
+  ideas
+}
+
+// Returns false if none of their ideas is free and works.
+fn PlainYear.invent(edit self, job: Job) -> Bool {
+  (person, ideas) = (job.person, @ideas_for(job))
   (way, helper) = ideas.first_where(
     idea => not @taken.has(idea.0) and @basement.works(idea.0, @today)
   ) else return false

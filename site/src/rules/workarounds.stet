@@ -181,6 +181,22 @@ pub fn choose(log: [Entry], workarounds: [Workaround], job: Job, day: Day) -> Wa
   )
 }
 
+// Lists the favours that the job's person knows of, and that would serve if they weren't taken or
+// busy.
+pub fn out_of_reach(log: [Entry], workarounds: [Workaround], job: Job, day: Day) -> List<Way> {
+  claim every way: Way {
+    result.has(way) == (suits(way, job) and knows_of(workarounds, job.person, way) and match way {
+      :lead(_) => false
+      :borrow(lender) => not wiring.is_broken(log, :cable(lender.cable)) and not is_free(workarounds, way)
+      :by_hand(helper) => helper.is_busy_on(day) or not is_free(workarounds, way)
+    })
+  }
+
+  ways_to_do(job).filter(
+    way => knows_of(workarounds, job.person, way) and way.is_connected(log) and not (way.works(log, day) and is_free(workarounds, way))
+  )
+}
+
 // Nobody forgets a person or a machine.
 pub proof fn knowledge_only_grows(before: [Workaround], after: [Workaround], person: Person) {
   require every made in before { after.has(made) }

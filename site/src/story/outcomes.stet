@@ -30,7 +30,17 @@ pub table equipment(kind: Kind) -> Str {
   :clock   => "timer"
 }
 
+// Help by hand is always told with its helper's month.
 pub fn way_in_words(person: Person, way: Way) -> Text {
+  words = arrangement(person, way)
+  if way is :by_hand(helper) and helper.busy_month is some(month) {
+    return "{words} {helper.title}'s busy month is {month.title}."
+  }
+
+  words
+}
+
+fn arrangement(person: Person, way: Way) -> Text {
   name = person.title
   match way {
     :lead(machine) => "{name} has run a lead down the stairs to {machine.title}."

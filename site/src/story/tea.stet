@@ -2,8 +2,8 @@
 import ../rules/game { Game }
 import ../rules/knowledge { has_heard }
 import ../rules/promises { coped_on, was_promised_on }
-import ../rules/workarounds { Way, Workaround }
-import ../world/calendar { Day }
+import ../rules/workarounds { Way, Workaround, out_of_reach, taken_by }
+import ../world/calendar { Day, month_of }
 import ../world/jobs { Job, jobs_of }
 import ../world/people { Person }
 import ./outcomes { equipment, way_in_words }
@@ -50,9 +50,14 @@ pub fn news(before: Game, after: Game, person: Person) -> List<Text> {
         "{person.title} no longer needs another way for {job.title}, and {handing_back(way)}."
       )
     } else if was_promised_on(after, job, before.today) {
-      lines.push("{person.title} knows no other way to manage {job.title}. You promise to mend it.")
+      lines.push(promise_in_words(after, job, before.today))
     } else {
-      lines.push("{person.title} counts on {job.title}, {job.schedule.in_words()}.")
+      var line = "{person.title} counts on {job.title}, {job.schedule.in_words()}."
+      if before.way_for(job) is some(way) and way is :by_hand(_) {
+        line.add(" {way_in_words(person, way)}")
+      }
+
+      lines.push(line)
     }
   }
 
@@ -73,5 +78,34 @@ fn handing_back(way: Way) -> Text {
     :lead(machine) => "takes up the lead to {machine.title}"
     :borrow(job) => "hands back {job.person.title}'s {equipment(job.cable.kind())}"
     :by_hand(helper) => "hands the favour back to {helper.title}"
+  }
+}
+
+fn promise_in_words(game: Game, job: Job, day: Day) -> Text {
+  // These are the workarounds as the tea left them, before anyone had a turn at the day's work.
+  made = game.workarounds.filter(
+    it => it.day < day
+      or (it.day == day and it.job.person == job.person and not coped_on(game, it.job, day))
+  )
+
+  var text = "{job.person.title} knows no other way to manage {job.title}."
+  for way in out_of_reach(game.log, made, job, day) {
+    text.add(" {obstacle(way, taken_by(made, way), job, day)}.")
+  }
+
+  "{text} You promise to mend it."
+}
+
+// Says why a favour can't be had for the job that wants it.
+fn obstacle(way: Way, holder: Job?, wanting: Job, day: Day) -> Text {
+  busy = "is busy all {month_of(day).title}"
+  match (way, holder) {
+    (:borrow(lender), some(job)) => "{lender.person.title}'s {equipment(lender.cable.kind())} is already lent to {job.person.title}"
+    (:by_hand(helper), some(job)) if job != wanting => {
+      helping = "{helper.title} is already helping {job.person.title}"
+      if helper.is_busy_on(day) { "{helping}, and {busy}" } else { helping }
+    }
+    (:by_hand(helper), _) => "{helper.title} {busy}"
+    else => panic("only help by hand can be out of reach without being taken")
   }
 }

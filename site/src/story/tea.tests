@@ -1,7 +1,7 @@
 import ../rules/farewell { regard }
 import ../rules/logbook { Move }
 import ../rules/plain_year { PlainYear }
-import ../rules/playing { off, played, plug_in, unplug, weeks }
+import ../rules/playing { off, played, plug_in, stan_helps_bea, unplug, until, weeks }
 import ../rules/random_years { random_year }
 import ../world/cables { Cable }
 import ./outcomes { outcome_in_words }
@@ -63,7 +63,47 @@ test "tea tells of each kind of workaround that's handed back" {
     ),
   )
   mended = [unplug(cable), :wait, :visit(person), plug_in(cable)]
-  expect news(played(mended), played(mended + [Move.visit(person)]), person).has(report)
+  expect tea_after(mended, person).has(report)
+}
+
+fn tea_after(moves: [Move], person: Person) -> List<Text> {
+  news(played(moves), played(moves + [Move.visit(person)]), person)
+}
+
+test "a tea that finds no way says whether the helper is taken, busy or both" {
+  (start, monday, reason) = each(
+    (stan_helps_bea(), "1 Feb", "Stan is already helping Bea"),
+    (weeks(0), "1 Nov", "Stan is busy all November"),
+    (stan_helps_bea(), "1 Nov", "Stan is already helping Bea, and is busy all November"),
+  )
+  moves = until(start + [Move.trace(:lemon_tree)], monday) + [unplug(:lemon_tree)]
+  expect tea_after(moves, :edith)[0]
+    == "Miss Marlow knows no other way to manage the lemon tree's heater. {reason}. You promise to mend it."
+}
+
+test "someone's own helper is only said to be busy" {
+  expect tea_after(until(stan_helps_bea(), "1 Nov") + [unplug(:lemon_tree)], :bea)[0]
+    == "Bea knows no other way to manage the oven timer. Stan is busy all November. You promise to mend it."
+}
+
+test "a loan that's taken is only named if it would have worked" {
+  moves = [
+    :trace(:payslips), :trace(:patterns), unplug(:payslips), :visit(:maureen), unplug(:patterns),
+    off(:quill),
+  ]
+  expect tea_after(moves, :noor) == [
+    "Noor knows no other way to manage the cutting patterns. Bea's printer is already lent to Maureen. You promise to mend it.",
+  ]
+  expect tea_after(moves + [unplug(:menu)], :noor)
+    == ["Noor knows no other way to manage the cutting patterns. You promise to mend it."]
+}
+
+test "tea gives the month with help by hand, whether it's new or was already arranged" {
+  help = "Stan sees to it for Bea, by a pocket watch. Stan's busy month is November."
+  expect tea_after([unplug(:ovens), :wait], :bea)[0]
+    == "You find another way for the oven timer. {help}"
+  expect tea_after(stan_helps_bea(), :bea)[0]
+    == "Bea counts on the oven timer, every working day. {help}"
 }
 
 test "every tea in a random year confesses just the untold silences, and tells just what it did" {
@@ -95,11 +135,27 @@ fn expected_news(model: PlainYear, person: Person) -> List<Text> {
         "{person.title} no longer needs another way for {job.title}, and {handing_back(way)}."
       )
     } else if after.known_cables.has(job.cable) and after.is_down(job) {
-      lines.push("{person.title} knows no other way to manage {job.title}. You promise to mend it.")
+      lines.push(
+        "{person.title} knows no other way to manage {job.title}.{expected_obstacles(after, job)} You promise to mend it."
+      )
+    } else if after.habits.get(job) is some(:by_hand(helper)) {
+      help = way_in_words(person, :by_hand(helper))
+      lines.push("{person.title} counts on {job.title}, {job.schedule.in_words()}. {help}")
     } else {
       lines.push("{person.title} counts on {job.title}, {job.schedule.in_words()}.")
     }
   }
 
   lines
+}
+
+fn expected_obstacles(model: PlainYear, job: Job) -> Text {
+  var text = ""
+  for (way, _) in model.ideas_for(job) {
+    if model.basement.parts_for(way).any(part => model.basement.cuts.has(part)) { continue }
+    holder = Job.all.first_where(other => model.habits.get(other) == way)
+    text.add(" {obstacle(way, holder, job, model.today)}.")
+  }
+
+  text
 }

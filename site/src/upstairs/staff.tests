@@ -25,7 +25,7 @@ test "a silence comes out over tea, and ends in a friendship" {
 
   expect have_tea(tab, "Wilf")[..2] == [
     "“Arthur missed his move. First time in six years. I didn't dare ring the house.”",
-    "You find another way for the chess game. Kit fetches and carries for Wilf by bicycle.",
+    "You find another way for the chess game. Kit fetches and carries for Wilf by bicycle. Kit's busy month is June.",
   ]
   expect tab.attribute(css(".friendship"), "data-between") == "wilf kit"
   expect tab.texts(css(".friendships li")) == ["Wilf is teaching Kit the Sicilian Defence."]
