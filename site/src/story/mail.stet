@@ -2,9 +2,11 @@
 import ../rules/game { Game }
 import ../rules/troubles { Trouble }
 import ../rules/wiring
+import ../rules/workarounds { taken_by }
 import ../world/calendar { Day }
 import ../world/people { Person }
 import ./complaints { complaint_about }
+import ./rota { Duty, rota }
 
 pub data Message {
   key id: Text,
@@ -20,7 +22,7 @@ pub fn Message.sender(self) -> Str { @person?.title else "Mr Strake" }
 
 // Lists the messages, newest first.
 pub fn inbox(game: Game) -> List<Message> {
-  var messages = old_tickets() + memos(game)
+  var messages = old_tickets() + memos(game) + rota().filter_map(duty => warning(game, duty))
   for at, trouble in game.troubles {
     if ticket(at, trouble) is some(message) { messages.push(message) }
   }
@@ -66,6 +68,20 @@ fn ticket(at: Size, trouble: Trouble) -> Message? {
   }
 
   message
+}
+
+// A helper only writes if they hold a job at the end of that day.
+fn warning(game: Game, duty: Duty) -> Message? {
+  day = duty.warning_day()
+  if day >= game.today { return none }
+  job = try taken_by(game.workarounds.filter(made => made.day <= day), :by_hand(duty.helper))
+  Message {
+    id: "busy-{duty.helper.name}",
+    day,
+    person: duty.helper,
+    subject: "Busy in {duty.month.title}",
+    body: duty.warning(job),
+  }
 }
 
 // Each memo has its day, and how many machines should have gone by then.

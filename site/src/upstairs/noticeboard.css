@@ -15,15 +15,19 @@
   box-shadow: inset 0 0 0 6px #7a5a3c;
 }
 
-.note { position: relative; margin: 0; padding: 18px 12px 12px; rotate: -1.5deg; background: #fffdf6; box-shadow: 1px 3px 5px #0005 }
-.note:nth-child(3n + 2) { rotate: 2deg }
+.note, .rota { position: relative; margin: 0; padding: 18px 12px 12px; rotate: -1.5deg; background: #fffdf6; box-shadow: 1px 3px 5px #0005 }
+.note:nth-child(3n) { rotate: 2deg }
 .note-forecast { background: #dcecf7 }
 .note-menu { background: #e2f3d8 }
 .note-birthdays { background: #fbdde4 }
 .note-lemon_tree { background: #fff7bd }
 
+.rota { grid-column: 1 / -1; rotate: 0.5deg }
+.rota ul { margin: 6px 0 0; padding: 0; font-size: 13px; list-style: none }
+.rota li { margin: 0 }
+
 /* This is the drawing pin. */
-.note::before {
+.note::before, .rota::before {
   content: "";
   position: absolute;
   top: -4px;

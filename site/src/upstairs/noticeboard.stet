@@ -1,12 +1,25 @@
 // The noticeboard, which is where a silence first shows.
 import ../session
 import ../story/notices { Notice }
+import ../story/rota { rota }
 import ../world/calendar { short_date }
 
 pub view Noticeboard() {
   <ul class="cork" aria-label="Notices">
+    <Rota/>
     for notice in notices.pinned(session.year) { <Pinned notice={notice}/> }
   </ul>
+}
+
+view Rota() {
+  <li class="rota">
+    <h3>"Rota: no favours, please"</h3>
+    <ul>
+      for duty in rota() {
+        <li><b>"{duty.month.title}: "</b>"{duty.helper.title} is {duty.reason}."</li>
+      }
+    </ul>
+  </li>
 }
 
 view Pinned(notice: Notice) {

@@ -18,3 +18,16 @@ test "a silence is a notice that stops changing, with no ticket" {
   pass_weeks(tab, 1)
   expect tab.count(css(".stale")) == 0 and tab.is_visible("Stan, Fri 22 Jan")
 }
+
+test "the rota gives the six busy months from the start" {
+  tab = clock_in()
+  open_app(tab, "Noticeboard")
+  expect tab.texts(css(".rota li")) == [
+    "May: Noor is drawing the autumn range.",
+    "June: Kit is revising, for no reason.",
+    "August: Joyce is covering everyone's holidays.",
+    "September: Miss Marlow is facing the shareholders.",
+    "October: Dev is shipping for the autumn rains.",
+    "November: Stan is watching the roof for fireworks.",
+  ]
+}
