@@ -14,7 +14,7 @@ import ./symptoms { can_run, symptom_on }
 import ./troubles { Ending, Outcome, Trouble }
 import ./wiring
 import ./workarounds {
-  Way, Workaround, choose, is_free, knowledge_only_grows, knows_of, way_for, would_serve,
+  Way, Workaround, choose, is_free, knowledge_only_grows, knows_of, taken_by, way_for, would_serve,
 }
 
 part mid_day
@@ -92,6 +92,9 @@ pub fn Game.weeks_left(self) -> Int { weeks_in_year - @today / 7 }
 pub fn Game.is_over(self) -> Bool { @weeks_left() <= 0 }
 
 pub fn Game.way_for(self, job: Job) -> Way? { way_for(@workarounds, job) }
+
+// Returns the job that this person is doing by hand, even if they're too busy for it just now.
+pub fn Game.job_held_by(self, helper: Person) -> Job? { taken_by(@workarounds, :by_hand(helper)) }
 
 pub fn Game.can_run(self, job: Job) -> Bool { @can_run_on(job, @today) }
 

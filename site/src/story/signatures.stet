@@ -1,6 +1,7 @@
 // What people write in the farewell card.
 import ../rules/farewell { Quota, Regard }
 import ../world/calendar { last_day, month_of, short_date }
+import ../world/jobs { Job }
 import ../world/people { Person }
 
 // Returns none for someone who leaves their space empty.
@@ -17,6 +18,8 @@ pub fn signature(person: Person, regard: Regard) -> Text? {
     :hurt(_) => none
   }
 }
+
+pub fn postscript(held: Job) -> Text { "P.S. I'm still seeing to {held.title} for {held.person.title}." }
 
 // Explains a signature, in the technician's own pencil.
 pub fn margin_note(regard: Regard) -> Text {

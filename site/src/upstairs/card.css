@@ -29,6 +29,7 @@ p, ul, li { margin: 0; padding: 0; list-style: none }
 .signatures li:nth-child(4n + 3) { color: #1d6446; rotate: -0.5deg }
 .signatures li:nth-child(4n) { color: #7d2f6d; rotate: 2deg }
 .signatures b { display: block; margin-top: 3px }
+.postscript { font-size: 13px }
 .signatures small { display: block; font: 11.5px/1.7 var(--font-sans); color: var(--faint-ink) }
 .signatures .director { grid-column: 1 / -1; font: 14px var(--font-typed); color: var(--ink); rotate: none; animation-delay: 2600ms }
 

@@ -4,7 +4,7 @@ import ../rules/farewell
 import ../rules/wiring
 import ../rules/workarounds { friendships }
 import ../session
-import ../story/signatures { directors_words, margin_note, signature }
+import ../story/signatures { directors_words, margin_note, postscript, signature }
 import ../world/people { Person }
 import ./umbrella { Umbrella }
 
@@ -49,6 +49,9 @@ view Signature(person: Person) {
     if signature(person, @regard) is some(words) {
       <p>{words}</p>
       <b>{person.title}</b>
+      if session.year.job_held_by(person) is some(job) {
+        <p class="postscript">{postscript(job)}</p>
+      }
     } else {
       <p class="unsigned">"{person.title} passed it on without signing."</p>
     }

@@ -1,6 +1,8 @@
 import test_tabs { BrowserTab, css }
 import ../rules/logbook { Move }
-import ../rules/playing { back_on, careful_plan, lapse, off, plug_in, unplug, weeks }
+import ../rules/playing {
+  back_on, careful_plan, lapse, off, plug_in, stan_helps_bea, unplug, until, weeks,
+}
 import ../steps { clock_in, have_tea, resume }
 
 with test_tabs
@@ -112,4 +114,19 @@ test "Colin doesn't thank you for keeping BIG BEN off two weeks in every three" 
   // Kit only needs the exam entry once, so it only fails once.
   expect tab.attribute(css(".dry"), "data-person") == "kit"
   expect tab.is_visible("You noticed 1 of 12 people in time.")
+}
+
+test "a helper who holds a job adds a P.S., but only if they sign" {
+  signs = resume(until(stan_helps_bea() + [plug_in(:ovens)], "27 Dec") + weeks(1))
+  expect written_by(signs, "stan") == [
+    "Saw your light on, some nights.",
+    "Stan",
+    "P.S. I'm still seeing to the oven timer for Bea.",
+    "You never met",
+  ]
+
+  refuses =
+    resume(until(stan_helps_bea() + [plug_in(:ovens)], "27 Dec") + [off(:pigeon), Move.wait])
+  expect written_by(refuses, "stan")
+    == ["Stan passed it on without signing.", "Let down over the rain forecast"]
 }

@@ -2,8 +2,11 @@
 import ../rules/knowledge { has_met, has_visited }
 import ../rules/workarounds { are_friends }
 import ../session
+import ../world/jobs { jobs_of }
 import ../world/people { Person, are_acquainted }
 import ./portraits { Face }
+
+const sample = "M 0 6 H 26"
 
 fn place_of(person: Person) -> Text {
   angle = F64(360 * Int(person) / Person.all.size).to_radians()
@@ -34,16 +37,31 @@ pub view Circle(edit chosen: Person?) {
       </g>
     }
   </svg>
+  <Key/>
 }
 
-// Anyone can see a friendship, but you only hear of an acquaintance over tea.
+view Key() {
+  <ul class="key" aria-label="Key">
+    <li><svg aria-hidden="true"><path class="favour" d={sample}/></svg>"Doing a favour"</li>
+    <li><svg aria-hidden="true"><path class="friendship" d={sample}/></svg>"Friends"</li>
+    <li><svg aria-hidden="true"><path class="acquaintance" d={sample}/></svg>"Acquainted"</li>
+  </ul>
+}
+
+// Anyone can see a favour or a friendship, but you only hear of an acquaintance over tea.
 view Tie(from: Person, to: Person) {
   curve = "M {place_of(from)} Q 0 0 {place_of(to)}"
   was_told = has_visited(session.year, from) or has_visited(session.year, to)
 
-  if are_friends(session.year.workarounds, from, to) {
+  if is_helping(from, to) or is_helping(to, from) {
+    <path class="favour" data-between="{from.name} {to.name}" d={curve}/>
+  } else if are_friends(session.year.workarounds, from, to) {
     <path class="friendship" data-between="{from.name} {to.name}" d={curve}/>
   } else if was_told and are_acquainted(from, to) {
     <path class="acquaintance" d={curve}/>
   }
+}
+
+fn is_helping(helper: Person, person: Person) -> Bool {
+  jobs_of(person).any(job => session.year.way_for(job)?.helper() == helper)
 }

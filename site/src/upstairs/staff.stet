@@ -5,6 +5,7 @@ import ../rules/knowledge
 import ../rules/workarounds { knows_person }
 import ../session
 import ../story/outcomes
+import ../story/rota { Duty, duty_of }
 import ../world/calendar { short_date }
 import ../world/jobs { Job, jobs_of }
 import ../world/machines { Machine }
@@ -44,12 +45,27 @@ view Profile(person: Person) {
   if @known_jobs.is_empty() {
     <p class="muted">"You have no idea what {person.title} relies on."</p>
   }
+  if duty_of(person) is some(duty) { <Helping duty={duty}/> }
   if knowledge.has_visited(session.year, person) {
     people = Person.all.filter(other => knows_person(session.year.workarounds, person, other))
     machines = Machine.all.filter(machine => knows_machine(person, machine))
     names = people.map(other => other.title) + machines.map(machine => machine.title)
     <p class="contacts"><b>"Could turn to: "</b>{names.join(", ")}</p>
   }
+}
+
+view Helping(duty: Duty) {
+  <section class="helping">
+    <p><b>"Busy in {duty.month.title}: "</b>"{duty.reason}."</p>
+    <p>
+      <b>"By hand: "</b>
+      if session.year.job_held_by(duty.helper) is some(job) {
+        "{job.title}, for {job.person.title}."
+      } else {
+        "nothing at present."
+      }
+    </p>
+  </section>
 }
 
 view JobNotes(job: Job) {

@@ -1,6 +1,7 @@
 import test_tabs { css }
-import ../rules/playing { off, unplug }
+import ../rules/playing { off, plug_in, stan_helps_bea, unplug }
 import ../steps { clock_in, resume, have_tea, open_app, pass_weeks, switch_off }
+import ../world/cables { Cable }
 
 with test_tabs
 
@@ -11,7 +12,7 @@ test "tea tells what someone needs and whom they know, but not their cables" {
     "Colin counts on the stocktake, once a year, in September.",
   ]
   expect tab.texts(css(".contacts")) == ["Could turn to: Noor, Wilf, Dev, MAGPIE, TOCK"]
-  expect tab.texts(css(".met")) == ["Colin"] and tab.count(css(".acquaintance")) == 3
+  expect tab.texts(css(".met")) == ["Colin"] and tab.count(css(".circle .acquaintance")) == 3
   expect tab.count(css(".needs .part")) == 0 and tab.is_visible("51 weeks left")
 }
 
@@ -27,7 +28,7 @@ test "a silence comes out over tea, and ends in a friendship" {
     "“Arthur missed his move. First time in six years. I didn't dare ring the house.”",
     "You find another way for the chess game. Kit fetches and carries for Wilf by bicycle. Kit's busy month is June.",
   ]
-  expect tab.attribute(css(".friendship"), "data-between") == "wilf kit"
+  expect tab.attribute(css(".circle .favour"), "data-between") == "wilf kit"
   expect tab.texts(css(".friendships li")) == ["Wilf is teaching Kit the Sicilian Defence."]
   expect tab.texts(css(".needs .part")) == ["Cable 14"]
   tab.click("Trace it to your log")
@@ -69,4 +70,32 @@ test "a workaround is in plain sight before its silence is heard" {
   expect tab.texts(css(".friendships li")) == ["Bea gives Noor the corner piece of the crumble."]
   tab.press_in("Cable 10", "enter")
   expect tab.has_text(css(".inspector"), "Bea has come to rely on it too.")
+}
+
+test "a helper's page gives their month and their job, and so does the page of whoever they help" {
+  tab = resume(stan_helps_bea())
+  open_app(tab, "Staff")
+  tab.press_in("Stan", "enter")
+  expect tab.texts(css(".helping p"))
+    == ["Busy in November: watching the roof for fireworks.", "By hand: the oven timer, for Bea."]
+  tab.press_in("Noor", "enter")
+  expect tab.texts(css(".helping p"))
+    == ["Busy in May: drawing the autumn range.", "By hand: nothing at present."]
+  tab.press_in("Bea", "enter")
+  expect tab.count(css(".helping")) == 0
+  expect tab.texts(css(".way"))
+    == ["Workaround: Stan sees to it for Bea, by a pocket watch. Stan's busy month is November."]
+}
+
+test "the circle draws a favour until it's handed back, and then a friendship" {
+  (cable, pair) = each((Cable.ovens, "stan bea"), (:menu, "noor bea"))
+  tab = resume([unplug(cable), :wait, :visit(:bea), plug_in(cable)])
+  open_app(tab, "Staff")
+  expect tab.texts(css(".key li")) == ["Doing a favour", "Friends", "Acquainted"]
+  expect tab.attribute(css(".circle .favour"), "data-between") == pair
+  expect tab.count(css(".circle .friendship")) == 0
+
+  _ = have_tea(tab, "Bea")
+  expect tab.attribute(css(".circle .friendship"), "data-between") == pair
+  expect tab.count(css(".circle .favour")) == 0
 }
