@@ -13,7 +13,7 @@ pub view Noticeboard() {
 
 view Rota() {
   <li class="rota">
-    <h3>"Rota: no favours, please"</h3>
+    <h3>"Rota: too busy to lend a hand"</h3>
     <ul>
       for duty in rota() {
         <li><b>"{duty.month.title}: "</b>"{duty.helper.title} is {duty.reason}."</li>
