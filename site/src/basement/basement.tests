@@ -1,6 +1,6 @@
 import test_tabs { css }
 import ../rules/playing { back_on, off }
-import ../steps { clock_in, have_tea, resume, pass_weeks, switch_off }
+import ../steps { clock_in, have_tea, open_app, resume, pass_weeks, switch_off }
 import ../world/cables { Cable }
 import ../world/machines { Machine }
 
@@ -129,4 +129,19 @@ test "a lead leaves the drawing at tea, and not when its job's cable is mended" 
   expect tab.count(css(".lead")) == 1
   _ = have_tea(tab, "Dev")
   expect tab.count(css(".lead")) == 0 and tab.count(css(".way")) == 0
+}
+
+test "the zoom buttons are outside the drawing's frame, and still zoom it" {
+  set_time_limit(120s)
+  tab = clock_in()
+  (width, height) = each((1280, 720), (900, 700), (390, 600))
+  tab.resize(width, height)
+  if width < 1000 { open_app(tab, "Basement") }
+  (frame, buttons) =
+    (tab.bounding_box(css(".zoomable-frame")), tab.bounding_box(css(".zoomable-buttons")))
+  expect buttons.x >= frame.x + frame.width or buttons.y >= frame.y + frame.height
+
+  expect tab.is_disabled("Show all")
+  tab.click("Zoom in")
+  expect not tab.is_disabled("Show all")
 }
