@@ -3,6 +3,7 @@ import icons { Icon }
 import tab
 import ../session
 import ../story/mail { Message }
+import ../story/outcomes { suggests_tea }
 import ../world/calendar { short_date }
 import ./portraits { Portrait }
 import ./staff { TeaButton }
@@ -64,7 +65,9 @@ view Letter(message: Message) {
     if message.reply is some(reply) { <p class="body reply"><b>"Later: "</b>{reply}</p> }
     if message.trouble is some(trouble) {
       <TroubleReport trouble={trouble}/>
-      if trouble.ending is none { <TeaButton person={trouble.symptom.job.person}/> }
+      if trouble.ending is none or suggests_tea(session.year, trouble) {
+        <TeaButton person={trouble.symptom.job.person}/>
+      }
     }
     if message.day < 0 { <p class="muted">"Closed by Len, before your time."</p> }
   </article>

@@ -1,5 +1,5 @@
 import test_tabs { css, open_tab }
-import ../rules/playing { back_on, off, weeks }
+import ../rules/playing { back_on, off, unplug, weeks }
 import ../steps { clock_in, have_tea, open_app, resume, pass_weeks, switch_off }
 
 with test_tabs
@@ -91,4 +91,14 @@ test "Dev's ticket suggests tea once he has coped alone, and the card says wheth
   while tab.is_visible("Wait for mail") { tab.click("Wait for mail") }
   expect tab.texts(css("[data-signer=dev] small"))
     == [if makes_amends { "Noticed late" } else { "Let down over the parcel labels" }]
+}
+
+test "a closed ticket has a tea button for as long as it suggests tea" {
+  tab = resume([unplug(:labels)] + weeks(3))
+  expect tab.has_text(css(".outcome"), "A cup of tea might make amends.")
+  tab.click("Go up for tea (1 week)")
+  expect tab.is_visible("Tea with Dev")
+  tab.click("Back downstairs")
+  expect tab.texts(css(".letter h3")) == ["Gerald is sulking"]
+  expect not tab.is_visible("Go up for tea (1 week)")
 }
