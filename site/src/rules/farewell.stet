@@ -4,7 +4,7 @@ import ../world/jobs { Job, jobs_of }
 import ../world/machines { Machine, quota }
 import ../world/people { Person }
 import ./game { Game }
-import ./history { could_run_on }
+import ./history { could_run_on, was_open_on }
 import ./knowledge { has_met, has_visited_after }
 import ./promises { first_unkept_promise, is_still_owed }
 import ./troubles { Trouble }
@@ -178,6 +178,19 @@ pub proof fn the_noticed_never_went_without(game: Game, job: Job, day: Day) {
   require game.has_missed_nothing() and day < game.today and job.is_needed_on(day)
   require regard(game, job.person).was_noticed_in_time()
   claim any later in day..=day + 14 { could_run_on(game.log, game.workarounds, job, later) }
+
+  prove game.was_settled(job, day)
+
+  if game.troubles.first_where(trouble => trouble.symptom.job == job and was_open_on(trouble, day))
+      is some(trouble) {
+    prove game.troubles.has(trouble) and was_answered_in_time(trouble)
+    if trouble.ending is some(ending) {
+      prove day <= ending.day <= day + 14
+        and could_run_on(game.log, game.workarounds, job, ending.day)
+    }
+  } else {
+    prove could_run_on(game.log, game.workarounds, job, day)
+  }
 }
 
 // Nobody counts as noticed in time if one job of theirs failed twice.

@@ -1,11 +1,11 @@
 // The year as it's played: the technician's moves, and the working days that follow them.
 import ../world/cables { Cable }
 import ../world/calendar { Day, last_day, weeks_in_year }
-import ../world/jobs { Job, jobs_of }
+import ../world/jobs { Job, jobs_of, kinds_differ }
 import ../world/people { Person }
 import ./history {
-  could_run_on, had_occasion, had_tea_on, is_called_for, is_earned, is_traceable, log_on,
-  was_waited_for_on, was_worked_around_on, way_on,
+  changes_one_job, could_run_on, had_occasion, had_tea_on, helper_on, is_called_for, is_earned,
+  is_traceable, log_on, was_waited_for_on, was_worked_around_on, way_on,
 }
 import ./knowledge
 import ./logbook { Entry, Move, Part }
@@ -14,7 +14,8 @@ import ./symptoms { can_run, symptom_on }
 import ./troubles { Ending, Outcome, Trouble }
 import ./wiring
 import ./workarounds {
-  Way, Workaround, choose, is_free, knowledge_only_grows, knows_of, taken_by, way_for, would_serve,
+  Way, Workaround, choices_remain, choose, is_free, knowledge_only_grows, knows_of, taken_by,
+  way_for, would_serve,
 }
 
 part mid_day
@@ -82,6 +83,33 @@ pub proof fn harm_follows_a_cut(game: Game, trouble: Trouble) {
   require game.troubles.has(trouble)
   claim any entry in game.log {
     entry.move is :disconnect(_) and entry.day <= trouble.symptom.day
+  }
+}
+
+// Nobody takes on a job by hand in their busy month.
+pub proof fn the_busy_are_never_asked(game: Game, at: Size, helper: Person) {
+  require at < game.workarounds.size and game.workarounds[at].way == :by_hand(helper)
+  claim not helper.is_busy_on(game.workarounds[at].day)
+}
+
+// If a job is needed while it rests on a busy helper, somebody goes without.
+pub proof fn the_busy_never_help(game: Game, job: Job, day: Day, helper: Person) {
+  require game.has_missed_nothing() and day < game.today and job.is_needed_on(day)
+  require helper_on(game.log, game.workarounds, job, day) == helper and helper.is_busy_on(day)
+  claim was_waited_for_on(game.troubles, job, day)
+}
+
+// Help by hand only fails in the helper's month, and the blame then lies on the job's own chain.
+pub proof fn a_busy_month_traces_to_a_cut(game: Game, trouble: Trouble, helper: Person) {
+  require game.troubles.has(trouble) and trouble.symptom.way == :by_hand(helper)
+
+  spec symptom = trouble.symptom
+  spec log = game.log[..symptom.log_size]
+  claim helper.is_busy_on(symptom.day) and not symptom.causes.is_empty()
+  claim every at in symptom.causes {
+    any part in wiring.chain(log, :cable(symptom.job.cable)) {
+      wiring.is_standing_cut(log, at, part)
+    }
   }
 }
 
@@ -228,8 +256,20 @@ pub fn Game.play(edit self, move: Move) -> Bool {
       }
     }
 
+    invariant every job: Job {
+      if passed > 0 and move == :visit(job.person) and @has_own_chain(job) { @way_for(job) is none }
+    }
+
     invariant @today == old @today + passed
     invariant if old @has_missed_nothing() { @has_missed_nothing() }
+
+    prove every job: Job {
+      every way: Way {
+        if knows_of(old @workarounds, job.person, way) { knows_of(@workarounds, job.person, way) }
+      }
+    } by {
+      knowledge_only_grows(old @workarounds, @workarounds, job.person)
+    }
 
     @pass_day(if passed == 0 and move is :visit(person) { person } else { none })
   }
@@ -254,7 +294,7 @@ pub fn replay(moves: [Move]) -> Game {
 fn Game.hand_back(edit self, person: Person, day: Day) {
   proved require @is_during(day) and had_tea_on(@log, person, day)
   proved require every job: Job { @awaits_turn(job, day) }
-  claim identical(self, Game { ..old self, workarounds: @workarounds })
+  claim (@today, @log, @troubles) == old (@today, @log, @troubles)
   claim every job: Job { @awaits_turn(job, day) }
   claim @keeps_the_past(old self, day) and @is_no_worse_than(old self, day)
   claim every job: Job {
@@ -262,11 +302,47 @@ fn Game.hand_back(edit self, person: Person, day: Day) {
       == if job.person == person and @has_own_chain(job) { none } else { old @way_for(job) }
   }
 
-  for job in jobs_of(person) {
-    if @has_own_chain(job) and @way_for(job) is not none {
-      @workarounds.push(Workaround { day, job, way: none })
+  claim every job: Job {
+    if old @could_work_around(job, day) { @could_work_around(job, day) }
+  } by {
+    choices_remain(@log, old @workarounds, @workarounds, job, day)
+  }
+
+  for done, job in Job.all {
+    invariant (@today, @log, @troubles) == old (@today, @log, @troubles)
+    invariant every other: Job { @awaits_turn(other, day) }
+    invariant @keeps_the_past(old self, day) and @is_no_worse_than(old self, day)
+    invariant every other: Job {
+      @way_for(other)
+        == if Int(other) < done and other.person == person and @has_own_chain(other) {
+          none
+        } else {
+          old @way_for(other)
+        }
+    }
+
+    if job.person == person and @has_own_chain(job) and @way_for(job) is not none {
+      @drop_way(job, day)
     }
   }
+}
+
+fn Game.drop_way(edit self, job: Job, day: Day) {
+  proved require @is_during(day) and had_tea_on(@log, job.person, day)
+  proved require @has_own_chain(job) and @way_for(job) is not none
+  proved require every other: Job { @awaits_turn(other, day) }
+  claim (@today, @log, @troubles) == old (@today, @log, @troubles)
+  claim every other: Job { @awaits_turn(other, day) }
+  claim @keeps_the_past(old self, day) and @is_no_worse_than(old self, day)
+  claim every other: Job {
+    @way_for(other) == if other == job { none } else { old @way_for(other) }
+  }
+
+  proof day_is_current(self, day)
+  made = Workaround { day, job, way: none }
+  @workarounds.push(made)
+  proof changes_one_job(old @workarounds, @workarounds, made)
+  proof endings_stay_earned(old self, @workarounds, made)
 }
 
 // Over tea, people own up to their troubles, and the technician owns up to any cut that's known to
@@ -351,6 +427,7 @@ fn Game.talk_over(edit self, job: Job, day: Day) {
     if old @was_helped_with(other, day) { @was_helped_with(other, day) }
   }
 
+  proof kinds_differ(job)
   if @work_around(job, day) and @open_trouble(job) is some(at) { @end_trouble(at, day, :helped) }
 }
 
@@ -367,9 +444,15 @@ fn Game.pass_day(edit self, host: Person?) {
     }
   }
 
+  claim every job: Job {
+    if @has_own_chain(job) and (host == job.person or old @way_for(job) is none) {
+      @way_for(job) is none
+    }
+  }
+
   // Nobody works on the weekend that ends the last week.
   claim if old @today > last_day {
-    host is not none or @troubles == old @troubles
+    host is not none or (@troubles, @workarounds) == old (@troubles, @workarounds)
   } else {
     every job: Job {
       if @is_overdue(job, old @today) { @has_no_way(job, old @workarounds, old @today) }
@@ -390,6 +473,12 @@ fn Game.pass_day(edit self, host: Person?) {
 
   if host is some(person) {
     @hand_back(person, day)
+    prove every job: Job {
+      if job.person == person and old @comes_up_at_tea(job) {
+        knowledge.knows_far_end(self, job.cable)
+      }
+    }
+
     @look_for_ways(person, day)
     prove every job in jobs_of(person) {
       if old @comes_up_at_tea(job) and old @could_work_around(job, day) {
@@ -421,7 +510,7 @@ fn Game.pass_day(edit self, host: Person?) {
 fn Game.attempt(edit self, job: Job, day: Day) {
   proved require @is_during(day)
   proved require @open_trouble(job) is none or not @can_run_on(job, day)
-  claim @was_settled(job, day)
+  claim @was_settled(job, day) and @workarounds == old @workarounds
   claim @is_no_worse_than(old self, day)
   claim @unsettles_only(old self, job, day)
 
@@ -451,6 +540,7 @@ fn Game.follow_up(edit self, job: Job, day: Day) {
     not @could_work_around(job, day)
   }
 
+  claim @frees_nothing_that_works(old self, day)
   claim (@today, @log) == old (@today, @log) and @unsettles_only(old self, job, day)
   claim every other: Job {
     if old @awaits_turn(other, day) { @awaits_turn(other, day) }
@@ -494,11 +584,25 @@ fn Game.work_around(edit self, job: Job, day: Day) -> Bool {
       @could_work_around(other, day)
     }
   } by {
-    knowledge_only_grows(old @workarounds, @workarounds, other.person)
+    choices_remain(@log, old @workarounds, @workarounds, other, day)
   }
 
+  claim @frees_nothing_that_works(old self, day)
+
   way = choose(@log, @workarounds, job, day) else return false
-  @workarounds.push(Workaround { day, job, way })
+  made = Workaround { day, job, way }
+  prove log_on(@log, day) == @log
+  prove is_called_for(made, @workarounds, @log)
+  prove way is :lead(_) or every other: Job { @way_for(other) != way }
+  @workarounds.push(made)
+  proof changes_one_job(old @workarounds, @workarounds, made)
+  proof endings_stay_earned(old self, @workarounds, made)
+  prove every other: Way {
+    if other.works(@log, day) and taken_by(old @workarounds, other) is some(holder) {
+      holder != job and way_for(@workarounds, holder) == other
+    }
+  }
+
   proof day_is_current(self, day)
   true
 }
@@ -508,6 +612,7 @@ fn Game.end_trouble(edit self, at: Size, day: Day, outcome: Outcome) {
   require at < @troubles.size
   proved require @is_during(day) and @troubles[at].ending is none
   proved require is_earned(Ending { day, outcome }, @troubles[at].symptom, @log, @workarounds)
+  claim @workarounds == old @workarounds
   claim @unsettles_only(old self, old @troubles[at].symptom.job, day)
   claim @is_no_worse_than(old self, day)
   claim every trouble in @troubles {

@@ -41,11 +41,39 @@ spec fn Game.keeps_the_past(self, before: Game, day: Day) -> Bool {
   }
 }
 
-// No workaround has been forgotten, and nobody is overdue who wasn't already.
+// No workaround has been forgotten, nobody is overdue who wasn't already, and no job whose own
+// chain is whole has gained a workaround.
 spec fn Game.is_no_worse_than(self, before: Game, day: Day) -> Bool {
   (every made in before.workarounds { @workarounds.has(made) }) and every job: Job {
-    if @is_overdue(job, day) { before.is_overdue(job, day) }
+    (if @is_overdue(job, day) { before.is_overdue(job, day) })
+      and if @has_own_chain(job) and before.way_for(job) is none { @way_for(job) is none }
   }
+}
+
+// A job only leaves a favour for another when the first doesn't work, so nobody who has had their
+// turn misses one that comes free later that day.
+spec fn Game.frees_nothing_that_works(self, before: Game, day: Day) -> Bool {
+  every way: Way {
+    if way.works(@log, day) and is_free(@workarounds, way) { is_free(before.workarounds, way) }
+  }
+}
+
+// A trouble that has ended still ended as it says, after a way is taken up or handed back.
+proof fn endings_stay_earned(game: Game, after: [Workaround], made: Workaround) {
+  require game.is_during(made.day) and after == game.workarounds + [made]
+  require if made.way is none {
+    game.has_own_chain(made.job)
+  } else {
+    not game.can_run_on(made.job, made.day)
+  }
+
+  claim every trouble in game.troubles {
+    if trouble.ending is some(ending) { is_earned(ending, trouble.symptom, game.log, after) }
+  }
+
+  day_is_current(game, made.day)
+  changes_one_job(game.workarounds, after, made)
+  prove log_on(game.log, made.day) == game.log
 }
 
 spec fn Game.unsettles_only(self, before: Game, job: Job, day: Day) -> Bool {

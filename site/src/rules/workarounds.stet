@@ -185,15 +185,19 @@ pub fn choose(log: [Entry], workarounds: [Workaround], job: Job, day: Day) -> Wa
 // busy.
 pub fn out_of_reach(log: [Entry], workarounds: [Workaround], job: Job, day: Day) -> List<Way> {
   claim every way: Way {
-    result.has(way) == (suits(way, job) and knows_of(workarounds, job.person, way) and match way {
-      :lead(_) => false
-      :borrow(lender) => not wiring.is_broken(log, :cable(lender.cable)) and not is_free(workarounds, way)
-      :by_hand(helper) => helper.is_busy_on(day) or not is_free(workarounds, way)
-    })
+    result.has(way)
+      == (suits(way, job) and knows_of(workarounds, job.person, way) and match way {
+        :lead(_) => false
+        :borrow(lender) =>
+          not wiring.is_broken(log, :cable(lender.cable)) and not is_free(workarounds, way)
+        :by_hand(helper) => helper.is_busy_on(day) or not is_free(workarounds, way)
+      })
   }
 
   ways_to_do(job).filter(
-    way => knows_of(workarounds, job.person, way) and way.is_connected(log) and not (way.works(log, day) and is_free(workarounds, way))
+    way => knows_of(workarounds, job.person, way)
+      and way.is_connected(log)
+      and not (way.works(log, day) and is_free(workarounds, way))
   )
 }
 
@@ -202,5 +206,30 @@ pub proof fn knowledge_only_grows(before: [Workaround], after: [Workaround], per
   require every made in before { after.has(made) }
   claim every way: Way {
     if knows_of(before, person, way) { knows_of(after, person, way) }
+  }
+}
+
+// Nobody loses a way of getting by, unless another job takes one that would suit them.
+pub proof fn choices_remain(
+  log: [Entry],
+  before: [Workaround],
+  after: [Workaround],
+  job: Job,
+  day: Day,
+) {
+  require every made in before { after.has(made) }
+
+  spec is_none_taken = every other: Job {
+    if way_for(after, other) is some(way) and suits(way, job) { way_for(before, other) == way }
+  }
+
+  claim if is_none_taken and choose(log, before, job, day) is not none {
+    choose(log, after, job, day) is not none
+  }
+
+  knowledge_only_grows(before, after, job.person)
+  if choose(log, before, job, day) is some(way) {
+    prove would_serve(log, after, job, way, day)
+    prove if is_none_taken { is_free(after, way) }
   }
 }

@@ -106,9 +106,7 @@ fn ending_in_words(game: Game, trouble: Trouble) -> Text {
     made => made.job == job and made.day == ending.day and made.way is not none
   )?.way else panic("a trouble that's helped or coped with ends with a workaround")
   var report = "{opening} {way_in_words(job.person, way)}"
-  if suggests_tea(game, trouble) {
-    report.add(" A cup of tea might make amends.")
-  }
+  if suggests_tea(game, trouble) { report.add(" A cup of tea might make amends.") }
 
   report
 }

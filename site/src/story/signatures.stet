@@ -19,7 +19,9 @@ pub fn signature(person: Person, regard: Regard) -> Text? {
   }
 }
 
-pub fn postscript(held: Job) -> Text { "P.S. I'm still seeing to {held.title} for {held.person.title}." }
+pub fn postscript(held: Job) -> Text {
+  "P.S. I'm still seeing to {held.title} for {held.person.title}."
+}
 
 // Explains a signature, in the technician's own pencil.
 pub fn margin_note(regard: Regard) -> Text {

@@ -37,5 +37,12 @@ pub fn Job.is_quiet(self) -> Bool {
 
 pub fn jobs_of(person: Person) -> List<Job> { Job.all.filter(job => job.person == person) }
 
+// Nobody has two jobs of a kind, so two jobs at one tea never want the same favour.
+pub proof fn kinds_differ(job: Job) {
+  claim every other: Job {
+    if other != job and other.person == job.person { other.cable.kind() != job.cable.kind() }
+  }
+}
+
 // Some cables go upstairs to nobody at all.
 pub fn job_on(cable: Cable) -> Job? { Job.all.first_where(job => job.cable == cable) }
