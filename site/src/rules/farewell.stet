@@ -188,8 +188,6 @@ pub proof fn the_noticed_never_went_without(game: Game, job: Job, day: Day) {
       prove day <= ending.day <= day + 14
         and could_run_on(game.log, game.workarounds, job, ending.day)
     }
-  } else {
-    prove could_run_on(game.log, game.workarounds, job, day)
   }
 }
 

@@ -229,7 +229,6 @@ pub proof fn choices_remain(
 
   knowledge_only_grows(before, after, job.person)
   if choose(log, before, job, day) is some(way) {
-    prove would_serve(log, after, job, way, day)
     prove if is_none_taken { is_free(after, way) }
   }
 }
