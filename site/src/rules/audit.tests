@@ -1,10 +1,13 @@
 // Random years are played in both the game and a plain model, which takes nothing from the game.
 import ../world/cables { Cable }
 import ../world/jobs { Job }
+import ../world/machines { Machine }
 import ../world/people { Person }
 import ./farewell { noticed_in_time, quota_result, regard }
+import ./foresight { Foresight, foresee }
 import ./game { Game }
 import ./knowledge
+import ./logbook { Part }
 import ./plain_year { PlainYear, is_due }
 import ./promises { promise_stands }
 import ./random_years { random_year }
@@ -92,6 +95,28 @@ test "those years reach every refusal, ending, regard and verdict, and a hand-ba
   expect regards.any(felt => felt is :unaware(_)) and regards.any(felt => felt is :hurt(_))
   expect regards.any(felt => felt is :disappointed(_))
   expect regards.any(felt => felt is :weary(_, _))
+}
+
+test "after every move of a random year, each cut is foreseen as the model foresees it" {
+  set_time_limit(120s)
+  parts = Machine.all.map(it => Part.machine(it)) + Cable.all.map(it => Part.cable(it))
+  var sights = Set<Foresight>()
+  for seed in 0..20 {
+    var game = Game(), model = PlainYear {}
+    for move in random_year(seed) {
+      _ = model.play(move)
+      if not game.play(move) { continue }
+      for part in parts {
+        foreseen = foresee(game, part)
+        expect foreseen == model.foresee(part)
+        if foreseen is some(sight) { sights.add(sight) }
+      }
+    }
+  }
+
+  expect sights.any(sight => sight.is_harmless()) and sights.any(sight => sight.stopped.size > 1)
+  expect sights.any(sight => sight.doubtful.size > 0)
+  expect sights.any(sight => sight.untraced.size > 1)
 }
 
 test "on every day of the year, the jobs that are due are those of a calendar counted by hand" {

@@ -6,7 +6,8 @@ import ../world/jobs { Job }
 import ../world/machines { Machine }
 import ../world/people { Person, are_acquainted, knows_machine }
 import ./farewell { Quota, Regard }
-import ./logbook { Entry, Move }
+import ./foresight { Foresight }
+import ./logbook { Entry, Move, Part }
 import ./plain_basement { PlainBasement, month_and_date }
 import ./symptoms { Symptom }
 import ./troubles { Ending, Outcome, Trouble }
@@ -248,6 +249,38 @@ fn PlainYear.introduce(edit self, person: Person, friend: Person) {
   for other in Person.all {
     if other == friend or are_acquainted(friend, other) { @introduced.add((person, other)) }
   }
+}
+
+// The game tries the cut out, so this looks for the part in everything that each job runs by.
+pub fn PlainYear.foresee(self, part: Part) -> Foresight? {
+  if not @allows(:disconnect(part)) { return none }
+  var sight = Foresight { stopped: [], doubtful: [], untraced: [] }
+  for job in Job.all {
+    var routes = List<List<Part>>()
+    if @is_whole(job.cable) { routes.push(@basement.parts_under(:cable(job.cable))) }
+    if @habits.get(job) is some(way) and @basement.works(way, @today) {
+      routes.push(@basement.parts_for(way))
+      is_hidden = way is :borrow(lender) and not @known_cables.has(lender.cable)
+      if not @known_cables.has(job.cable) and not is_hidden and @basement.parts_for(way).has(part) {
+        sight.doubtful.push(job)
+      }
+    }
+
+    if @known_cables.has(job.cable) and routes.size > 0 and routes.all(route => route.has(part)) {
+      sight.stopped.push(job)
+    }
+  }
+
+  for cable in Cable.all {
+    if cable.serves is not none or @known_cables.has(cable) or not @is_whole(cable) { continue }
+    if @basement.parts_under(:cable(cable)).has(part) { sight.untraced.push(cable) }
+  }
+
+  sight
+}
+
+fn PlainYear.is_whole(self, cable: Cable) -> Bool {
+  @basement.parts_under(:cable(cable)).all(part => not @basement.cuts.has(part))
 }
 
 pub fn PlainYear.regard(self, person: Person) -> Regard {
