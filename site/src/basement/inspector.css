@@ -22,6 +22,10 @@ p, ul, ol, li { margin: 0; padding: 0; list-style: none }
   clip-path: polygon(9px 0, 100% 0, 100% 100%, 9px 100%, 0 50%);
 }
 
+.would-stop { padding-left: 8px; line-height: 18px; border-left: 4px solid #c98a12 }
+.would-stop.harmful { border-color: var(--alarm) }
+.would-stop.harmless { border-color: var(--good) }
+
 .hints, .sockets { display: grid; gap: 5px 22px }
 .hints { grid-template-columns: repeat(auto-fit, minmax(180px, 1fr)); color: var(--faint-ink) }
 .hints b { color: var(--ink) }

@@ -2,12 +2,14 @@
 import icons { Icon }
 import widgets/menus
 import ../desktop/move_button { MoveButton }
+import ../rules/foresight { foresee }
 import ../rules/knowledge { knows_far_end }
-import ../rules/logbook { Move }
+import ../rules/logbook { Move, Part }
 import ../rules/wiring
 import ../session
 import ../story/far_ends { far_end }
 import ../story/findings
+import ../story/would_stop { foresight_in_words }
 import ../world/cables { Cable }
 import ../world/machines { Machine }
 import ./parts { Chain, PartButton }
@@ -59,6 +61,7 @@ view MachineDetails(machine: Machine) {
       />
     </div>
   </header>
+  <WouldStop part={:machine(machine)}/>
   <p class="state">{findings.machine_state(@log, machine)}</p>
   <ul class="sockets" aria-label="Sockets">
     for cable in wiring.plugged_into(@log, machine) {
@@ -93,12 +96,25 @@ view CableDetails(cable: Cable) {
       />
     </div>
   </header>
+  <WouldStop part={:cable(cable)}/>
   <Chain log={session.year.log} start={:cable(cable)}/>
   <p class="state">
     <b>{findings.purpose(session.year, cable)}</b>" "
     <span>{findings.last_use(session.year, cable)}</span>
   </p>
   if cable.goes_upstairs() and @is_known { <p class="muted">{far_end(session.year.log, cable)}</p> }
+}
+
+view WouldStop(part: Part) {
+  if foresee(session.year, part) is some(sight) {
+    <p
+      class="would-stop"
+      class.harmful={not sight.stopped.is_empty()}
+      class.harmless={sight.is_harmless()}
+    >
+      {foresight_in_words(session.year, sight)}
+    </p>
+  }
 }
 
 view RerouteMenu(cable: Cable) {
