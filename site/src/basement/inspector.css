@@ -3,7 +3,7 @@
   flex: none;
   flex-direction: column;
   gap: 7px;
-  height: 168px;
+  min-height: 190px;  /* What a cut would stop can take two rows before the panel has to grow. */
   padding: 10px 14px;
   overflow: auto;
   border-top: 2px solid var(--ink);
@@ -32,6 +32,6 @@ p, ul, ol, li { margin: 0; padding: 0; list-style: none }
 .sockets { grid-template-columns: repeat(auto-fill, minmax(min(100%, 330px), 1fr)); font-size: 13px }
 
 @media (max-width: 999px) {
-  .inspector { height: auto; min-height: 230px }
+  .inspector { min-height: 230px }
   .actions { width: 100% }
 }

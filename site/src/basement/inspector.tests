@@ -128,3 +128,47 @@ test "a workaround whose silence is unheard might stop, and its job is named if 
   expect line_on(resume(moves + [Move.visit(:bea)]), "CAXTON")
     == "Would stop: the canteen menu (Bea), the cutting patterns (Noor)."
 }
+
+// Eleven jobs hang on BIG BEN, by links, a lead and a loan, and three untraced cables do too.
+fn crowded_year() -> List<Move> {
+  known: List<Cable> = [
+    :orders, :labels, :payslips, :menu, :ledger, :chess, :hooter, :letters, :forecast,
+    :night_school, :patterns,
+  ]
+  known.map(cable => Move.trace(cable)) + [
+    unplug(:parasols), :reroute(:quill_link, :mother), :reroute(:forecast, :hermes),
+    :reroute(:patterns, :bertha), unplug(:labels), :visit(:dev), unplug(:menu), :visit(:bea),
+  ]
+}
+
+fn is_in_sight(tab: BrowserTab, selector: Str) -> Bool {
+  frame = tab.bounding_box(css(".contents:has(.inspector)"))
+  box = tab.bounding_box(css(selector))
+  frame.y <= box.y
+    and box.y + box.height <= frame.y + frame.height
+    and frame.x <= box.x
+    and box.x + box.width <= frame.x + frame.width
+}
+
+test "a long line can be read whole, with all of the panel's buttons in sight" {
+  set_time_limit(120s)
+  tab = resume(crowded_year())
+  (width, height) = each((1280, 720), (390, 800))
+  tab.resize(width, height)
+  if width < 1000 { open_app(tab, "Basement") }
+  for (part, jobs) in [("BIG BEN", 11), ("MOTHER's link", 8), ("MOTHER", 8), ("Cable 10", 2)] {
+    expect line_on(tab, part).split('(').list().size == jobs + 1
+    expect is_in_sight(tab, ".inspector") and is_in_sight(tab, ".would-stop")
+    expect not tab.overflows_horizontally(css(".inspector"))
+  }
+}
+
+test "on a short phone, a long line leaves the buttons that act on the part in sight" {
+  tab = resume(crowded_year())
+  tab.resize(360, 600)
+  open_app(tab, "Basement")
+  for part in ["BIG BEN", "MOTHER's link"] {
+    expect line_on(tab, part).starts_with("Would stop: ")
+    expect is_in_sight(tab, ".inspector .actions")
+  }
+}
