@@ -196,6 +196,7 @@ pub fn Game.play(edit self, move: Move) -> Bool {
   claim result == (old @refusal(move) is none)
   claim if not result { identical(self, old self) }
   claim if result { @today == old @today + 7 * move.weeks() }
+  claim if move.weeks() == 0 { @workarounds == old @workarounds }
   claim if old @has_missed_nothing() { @has_missed_nothing() }
 
   // The log is only ever added to, and every move but a wait goes in it under its own date.

@@ -1,6 +1,7 @@
 // The state of the basement. It's all worked out from the log, so that nothing can be broken
 // without an entry that broke it.
 import ../world/cables { Cable, link_of }
+import ../world/calendar { Day }
 import ../world/machines { Machine }
 import ./logbook { Entry, Part }
 
@@ -163,6 +164,24 @@ pub proof fn follows_the_log(before: [Entry], after: [Entry], entry: Entry) {
     :uncover => none
     else => spared(before)
   }
+}
+
+// A cut breaks the chains that its part is on, and no others.
+pub proof fn breaks_its_chains(before: [Entry], after: [Entry], day: Day, part: Part, start: Part) {
+  require after == before + [Entry { day, move: :disconnect(part) }]
+  claim is_broken(after, start) == (is_broken(before, start) or chain(before, start).has(part))
+
+  follows_the_log(before, after, Entry { day, move: :disconnect(part) })
+  chains_agree(before, after, start, chain(before, start).size)
+  prove chain(after, start) == chain(before, start)
+}
+
+// If no cable has moved, a chain is the same up to any position.
+proof fn chains_agree(before: [Entry], after: [Entry], start: Part, last: Size) {
+  require every cable: Cable { machine_of(after, cable) == machine_of(before, cable) }
+  claim every at in 0..=last { chain(after, start).get(at) == chain(before, start).get(at) }
+
+  if last > 0 { chains_agree(before, after, start, last - 1) }
 }
 
 // An entry fills at most one socket, and only in the machine that it plugs a cable into.
