@@ -3,6 +3,7 @@ import test_tabs { BrowserTab, css }
 import ./rules/logbook { Move }
 import ./rules/playing { outright_win, plug_in, stan_helps_bea, unplug, until, weeks }
 import ./steps { clock_in, have_tea, open_app, resume }
+import ./world/jobs { Job }
 
 with test_tabs
 
@@ -123,7 +124,31 @@ test "nobody chooses Stan in November, and Miss Marlow asks him herself in Decem
     "Went quiet on Wed 3 Nov",
     "Miss Marlow gave up on you, and found another way on Wed 1 Dec. Stan sees to it for Miss Marlow, by a pocket watch. Stan's busy month is November.",
   ]
-  expect note_on(at_the_card(december + [Move.visit(:edith)]), "edith") == "Noticed late"
+  expect note_on(at_the_card(december + [Move.visit(:edith)]), "edith")
+    == "Finds out on Wed 1 Nov 2000"
+}
+
+// The job's cable is traced, and then unplugged on 6 December, just before tea with its person.
+fn cut_in_december(job: Job) -> List<Move> {
+  until([Move.trace(job.cable)], "6 Dec") + [unplug(job.cable), :visit(job.person)]
+}
+
+test "Miss Marlow finds out next year that Stan is busy when the heater is needed" {
+  tab = at_the_card(cut_in_december(:lemon_tree))
+  expect note_on(tab, "edith") == "Finds out on Wed 1 Nov 2000"
+  expect tab.has_text(css("[data-signer=edith]"), "I'll think of you in November")
+  expect tab.texts(css("[data-signer=stan] .postscript"))
+    == ["P.S. I'm still seeing to the lemon tree's heater for Miss Marlow."]
+  expect tab.is_visible("You noticed 0 of 12 people in time.")
+}
+
+test "Stan's help is enough if the job's own cable is back, or it's next due in January" {
+  mended = at_the_card(cut_in_december(:lemon_tree) + [plug_in(:lemon_tree)])
+  expect note_on(mended, "edith") == "Noticed in time"
+
+  ovens = at_the_card(cut_in_december(:ovens))
+  expect note_on(ovens, "bea") == "Noticed in time"
+  expect ovens.texts(css("[data-signer=stan] .postscript")) == [postscript]
 }
 
 test "Bea's printer is only lent once, even in a year that was saved when it was lent twice" {
