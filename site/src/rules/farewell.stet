@@ -1,5 +1,5 @@
 // How each person feels about the technician when the farewell card goes round.
-import ../world/calendar { Day }
+import ../world/calendar { Day, month_of }
 import ../world/jobs { Job, jobs_of }
 import ../world/machines { Machine, quota }
 import ../world/people { Person }
@@ -57,12 +57,27 @@ spec fn was_abandoned(game: Game, trouble: Trouble) -> Bool {
   }
 }
 
+// If the basement stays as it is, something or somebody will do the job when it's next needed.
+spec fn will_run_when_next_due(game: Game, job: Job) -> Bool {
+  not wiring.is_broken(game.log, :cable(job.cable)) or match game.way_for(job) {
+    some(:lead(machine)) => not wiring.is_broken(game.log, :machine(machine))
+    some(:borrow(lender)) => not wiring.is_broken(game.log, :cable(lender.cable))
+    some(:by_hand(helper)) => helper.busy_month != month_of(job.next_due())
+    none => false
+  }
+}
+
 pub fn regard(game: Game, person: Person) -> Regard {
   // Nobody counts as noticed in time if they waited too long, or are left with something broken.
   claim if result.was_noticed_in_time() {
     (every job in jobs_of(person) { game.can_run(job) }) and every trouble in game.troubles {
       if trouble.symptom.job.person == person { not trouble.was_left_too_long(game.today) }
     }
+  }
+
+  // Nor does anyone who's left with a job that couldn't run when it's next due.
+  claim if result.was_noticed_in_time() {
+    every job in jobs_of(person) { will_run_when_next_due(game, job) }
   }
 
   // Anyone who was met, never troubled and left with everything working does count.

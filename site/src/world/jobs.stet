@@ -1,6 +1,6 @@
 // What the staff rely on the basement for.
 import ./cables { Cable }
-import ./calendar { Day, Schedule, last_day }
+import ./calendar { DatedDay, Day, Schedule, last_day }
 import ./people { Person }
 
 pub table Job  | person: Person | cable: Cable  | schedule: Schedule                | title: Str {
@@ -29,6 +29,11 @@ pub fn Job.is_needed_on(self, day: Day) -> Bool {
 
   0 <= day <= last_day and @schedule.falls_on(day)
 }
+
+const days_next_due: List<DatedDay> = Job.all.map(job => job.schedule.first_from(last_day + 1))
+
+// Returns the first day on which the job is needed once the technician has gone.
+pub fn Job.next_due(self) -> DatedDay { days_next_due[Int(self)] }
 
 // Nobody would trouble the help desk about these. When one breaks, a notice just fails to appear.
 pub fn Job.is_quiet(self) -> Bool {
