@@ -95,6 +95,11 @@ test "those years reach every refusal, ending, regard and verdict, and a hand-ba
   expect regards.any(felt => felt is :unaware(_)) and regards.any(felt => felt is :hurt(_))
   expect regards.any(felt => felt is :disappointed(_))
   expect regards.any(felt => felt is :weary(_, _))
+
+  // Somebody finds out next year about a job that can run as this one ends.
+  expect games.any(
+    game => Person.all.any(person => regard(game, person) is :unaware(job) and game.can_run(job))
+  )
 }
 
 test "after every move of a random year, each cut is foreseen as the model foresees it" {

@@ -16,7 +16,7 @@ pub type Regard =
   | forgiving(Job)  // It was left too long, and the technician made amends.
   | weary(Job, failures: Size)  // It was answered in time, but failed more than once.
   | polite  // Their paths never crossed.
-  | unaware(Job)  // It's broken, and they won't find out until next year.
+  | unaware(Job)  // It's left broken, and they won't find out until next year.
   | disappointed(Job)  // It's broken, though the technician promised to mend it.
   | hurt(Job)  // They were left to cope alone or are still waiting, and don't sign.
 
@@ -30,6 +30,11 @@ pub fn awaits_amends(game: Game, trouble: Trouble) -> Bool {
 
 fn still_hurts(game: Game, trouble: Trouble) -> Bool {
   trouble.ending is none or awaits_amends(game, trouble)
+}
+
+// Help by hand is no use to a job that's next due in its helper's busy month.
+fn is_left_broken(game: Game, job: Job) -> Bool {
+  not game.can_run(job) or not game.can_run_on(job, job.next_due())
 }
 
 fn count_failures(game: Game, job: Job) -> Size {
@@ -82,7 +87,7 @@ pub fn regard(game: Game, person: Person) -> Regard {
 
   // Anyone who was met, never troubled and left with everything working does count.
   claim if has_met(game, person)
-      and jobs_of(person).all(job => game.can_run(job))
+      and jobs_of(person).all(job => game.can_run(job) and will_run_when_next_due(game, job))
       and game.troubles.all(trouble => trouble.symptom.job.person != person) {
     result.was_noticed_in_time()
   }
@@ -107,7 +112,10 @@ pub fn regard(game: Game, person: Person) -> Regard {
     every job in jobs_of(person) { game.can_run(job) or not is_still_owed(game, job) }
   }
 
-  spec is_all_working = every job: Job { job.person != person or game.can_run(job) }
+  spec is_all_working = every job: Job {
+    job.person != person or (game.can_run(job) and will_run_when_next_due(game, job))
+  }
+
   spec was_troubled = any trouble in game.troubles { trouble.symptom.job.person == person }
   spec was_never_let_down = every trouble in game.troubles {
     trouble.symptom.job.person != person or was_answered_in_time(trouble)
@@ -144,7 +152,8 @@ pub fn regard(game: Game, person: Person) -> Regard {
       and failures == times_failed(game, job)
       and failures >= 2
     :polite => is_all_working and not was_troubled and not has_met(game, person)
-    :unaware(job) => job.person == person and not game.can_run(job)
+    :unaware(job) =>
+      job.person == person and not (game.can_run(job) and will_run_when_next_due(game, job))
     :disappointed(job) => first_unkept_promise(game, person) == job
     :hurt(job) => any trouble in game.troubles {
       trouble.symptom.job == job and was_abandoned(game, trouble)
@@ -168,9 +177,12 @@ pub fn regard(game: Game, person: Person) -> Regard {
   }
 
   if first_unkept_promise(game, person) is some(job) { return :disappointed(job) }
-  if jobs_of(person).first_where(job => not game.can_run(job)) is some(job) { return :unaware(job) }
+  if jobs_of(person).first_where(job => is_left_broken(game, job)) is some(job) {
+    return :unaware(job)
+  }
+
   prove every job: Job {
-    job.person != person or (jobs_of(person).has(job) and game.can_run(job))
+    job.person != person or (jobs_of(person).has(job) and not is_left_broken(game, job))
   }
 
   if theirs.last_where(trouble => trouble.was_left_too_long(game.today)) is some(late) {

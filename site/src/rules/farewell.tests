@@ -2,7 +2,7 @@ import ../world/cables { link_of }
 import ../world/machines { Kind }
 import ./logbook { Move }
 import ./playing {
-  back_on, careful_plan, finished, lapse, off, outright_win, plug_in, unplug, weeks,
+  back_on, careful_plan, finished, lapse, off, outright_win, plug_in, unplug, until, weeks,
 }
 import ./promises { promise_stands }
 
@@ -101,14 +101,35 @@ test "it takes nine machines to keep every job on its own cable, which is one to
   expect fewest == 9 and quota == 8
 }
 
-test "one tea in time is enough, even if a friend made over the second job helps with the first" {
-  // Colin has no way to sound the hooter until he's friends with Wilf, who knows Kit.
-  rewiring: List<Move> = [
+// Colin has no way to sound the hooter until he's friends with Wilf, who knows Kit.
+fn colin_makes_two_friends() -> List<Move> {
+  [
     :trace(:stocktake), :disconnect(:cable(:stocktake)), :reroute(:guarantees, :squirrel),
     :disconnect(:cable(:magpie_link)), :reroute(:franking, :cuckoo), off(:tock),
-    :disconnect(:cable(:hooter)),
+    :disconnect(:cable(:hooter)), :wait, :visit(:colin),
   ]
-  expect regard(finished(rewiring + [:wait, Move.visit(:colin)]), :colin) == :fond
+}
+
+test "one tea in time is enough, even if a friend made over the second job helps with the first" {
+  expect regard(finished(colin_makes_two_friends()), :colin) == :fond
+}
+
+test "the stocktake is left broken if it rests on Miss Marlow, who's busy when it's next due" {
+  teas = [unplug(:guarantees), :visit(:colin), unplug(:birthdays), unplug(:tax), :visit(:colin)]
+  game = finished(until(colin_makes_two_friends(), "6 Dec") + teas)
+  expect game.job_held_by(:edith) == :stocktake and regard(game, :colin) == :unaware(:stocktake)
+}
+
+test "a heater that rests on Stan is named after a promised job, and before another broken one" {
+  traces: List<Move> = [:trace(:lemon_tree), :trace(:letters), :trace(:payslips)]
+  heater = until(traces, "13 Dec") + [unplug(:lemon_tree)]
+  expect regard(finished(heater + [:visit(:edith), unplug(:letters)]), :edith)
+    == :unaware(:lemon_tree)
+
+  // Joyce types Maureen's payslips, and so can't take on the letters.
+  joyce_is_taken = [off(:dot), off(:bertha), :visit(:maureen)]
+  game = finished(heater + [unplug(:letters)] + joyce_is_taken + [Move.visit(:edith)])
+  expect game.job_held_by(:stan) == :lemon_tree and regard(game, :edith) == :disappointed(:letters)
 }
 
 // The tea is on 19 April, and finds no way. By 26 April, only the tax forms are still cut.

@@ -127,7 +127,7 @@ pub fn Game.job_held_by(self, helper: Person) -> Job? { taken_by(@workarounds, :
 pub fn Game.can_run(self, job: Job) -> Bool { @can_run_on(job, @today) }
 
 // Once a day's work has begun, `today` is already the next, which may be in another month.
-fn Game.can_run_on(self, job: Job, day: Day) -> Bool { can_run(@log, job, @way_for(job), day) }
+pub fn Game.can_run_on(self, job: Job, day: Day) -> Bool { can_run(@log, job, @way_for(job), day) }
 
 fn Game.has_own_chain(self, job: Job) -> Bool { not wiring.is_broken(@log, :cable(job.cable)) }
 

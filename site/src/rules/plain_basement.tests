@@ -11,7 +11,7 @@ import ./workarounds { Way }
 // January comes round again for the year's last weekend.
 const month_lengths = [31, 28, 31, 30, 31, 30, 31, 31, 30, 31, 30, 31, 31]
 
-const busy_months: List<(Person, Int)> = [
+pub const busy_months: List<(Person, Int)> = [
   (:noor, 5), (:kit, 6), (:joyce, 8), (:edith, 9), (:dev, 10), (:stan, 11),
 ]
 

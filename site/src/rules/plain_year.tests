@@ -8,7 +8,7 @@ import ../world/people { Person, are_acquainted, knows_machine }
 import ./farewell { Quota, Regard }
 import ./foresight { Foresight }
 import ./logbook { Entry, Move, Part }
-import ./plain_basement { PlainBasement, month_and_date }
+import ./plain_basement { PlainBasement, busy_months, month_and_date }
 import ./symptoms { Symptom }
 import ./troubles { Ending, Outcome, Trouble }
 import ./workarounds { Way, Workaround }
@@ -283,6 +283,13 @@ fn PlainYear.is_whole(self, cable: Cable) -> Bool {
   @basement.parts_under(:cable(cable)).all(part => not @basement.cuts.has(part))
 }
 
+// A yearly job is next due in its own month, and any other in January.
+fn PlainYear.rests_on_a_busy_helper_next_year(self, job: Job) -> Bool {
+  some(:by_hand(helper)) = @habits.get(job) else return false
+  month = if job.schedule is :yearly(_, _, its_month) { Int(its_month) + 1 } else { 1 }
+  not @is_whole(job.cable) and busy_months.has((helper, month))
+}
+
 pub fn PlainYear.regard(self, person: Person) -> Regard {
   var sore: Job? = none, overdue: Job? = none, latest: Job? = none
   for at, trouble in @troubles {
@@ -299,7 +306,8 @@ pub fn PlainYear.regard(self, person: Person) -> Regard {
   }
 
   for job in Job.all {
-    if job.person == person and @is_down(job) { return :unaware(job) }
+    if job.person != person { continue }
+    if @is_down(job) or @rests_on_a_busy_helper_next_year(job) { return :unaware(job) }
   }
 
   if overdue is some(job) { return :forgiving(job) }

@@ -1,6 +1,6 @@
 // What people write in the farewell card.
 import ../rules/farewell { Quota, Regard }
-import ../world/calendar { last_day, month_of, short_date }
+import ../world/calendar { month_of, short_date }
 import ../world/jobs { Job }
 import ../world/people { Person }
 
@@ -13,7 +13,7 @@ pub fn signature(person: Person, regard: Regard) -> Text? {
     :forgiving(job) => "{forgiving_words(person)} We'll say no more about {job.title}."
     :weary(job, _) => "Every time I got used to {job.title}, you pulled the plug again."
     :polite => polite_words(person)
-    :unaware(job) => "All the best! I'll think of you in {month_of(job.schedule.first_from(last_day + 1)).title}, when it's time for {job.title}."
+    :unaware(job) => "All the best! I'll think of you in {month_of(job.next_due()).title}, when it's time for {job.title}."
     :disappointed(job) => "You did say you'd see to {job.title}. I'll ask the next one."
     :hurt(_) => none
   }
@@ -30,7 +30,7 @@ pub fn margin_note(regard: Regard) -> Text {
     :forgiving(_) => "Noticed late"
     :weary(_, failures) => "Cut off {failures} times"
     :polite => "You never met"
-    :unaware(job) => "Finds out on {short_date(job.schedule.first_from(last_day + 1))}"
+    :unaware(job) => "Finds out on {short_date(job.next_due())}"
     :disappointed(_) => "Promised, never mended"
     :hurt(job) => "Let down over {job.title}"
   }

@@ -1,6 +1,6 @@
 // The staff of Marlow & Daughters, umbrella makers, and whom and what they know in January.
 import json { Json }
-import ./calendar { Day, Month, last_day, month_of }
+import ./calendar { DatedDay, Day, Month, month_of }
 import ./machines { Kind, Machine }
 
 // Someone with a knack can do a job of that kind by hand, for a colleague, except in their busy
@@ -24,10 +24,11 @@ pub Person is Json
 
 claim every person: Person { (person.knack is none) == (person.busy_month is none) }
 
+// The busy months are the same every year.
 pub fn Person.is_busy_on(self, day: Day) -> Bool {
   claim never panics
 
-  0 <= day <= last_day and @busy_month == month_of(day)
+  DatedDay.of(day) is some(dated) and @busy_month == month_of(dated)
 }
 
 const acquaintances: List<(Person, Person)> = [
