@@ -1,6 +1,6 @@
 // Steps that the page tests share.
 import json
-import test_tabs { BrowserTab, css, open_tab }
+import test_tabs { BrowserTab, css, open_tab, wait }
 import ./rules/logbook { Move }
 
 pub fn clock_in() -> BrowserTab {
@@ -36,4 +36,21 @@ pub fn resume(moves: List<Move>) -> BrowserTab {
   tab.store(:local, "year", "\{\"moves\":{json.encode(moves)}}")
   tab.reload()
   tab
+}
+
+// The second tap lands on the same spot, whatever the first has put there.
+fn double_tap(tab: BrowserTab, target: Str) {
+  box = tab.bounding_box(target)
+  (x, y) = (box.x + box.width / 2.0, box.y + box.height / 2.0)
+  for _ in 0..2 {
+    surface = css(if tab.is_visible(css("dialog")) { "dialog" } else { "html" })
+    corner = tab.bounding_box(surface)
+    tab.finger_down(surface, x - corner.x, y - corner.y)
+    tab.finger_up()
+    wait(300ms)
+  }
+}
+
+pub fn double_press(tab: BrowserTab, target: Str) {
+  if each(true, false) { tab.double_click(target) } else { double_tap(tab, target) }
 }

@@ -1,6 +1,6 @@
-import test_tabs { BrowserTab, css, wait }
+import test_tabs { css, wait }
 import ../rules/playing { off, weeks }
-import ../steps { clock_in, open_app, resume, switch_off }
+import ../steps { clock_in, double_press, open_app, resume, switch_off }
 
 with test_tabs
 
@@ -19,23 +19,6 @@ test "Next week counts both halves of a double click" {
   tab = clock_in()
   tab.double_click("Next week")
   expect tab.texts(css(".today b")) == ["Mon 18 Jan"]
-}
-
-// The second tap lands on the same spot, whatever the first has put there.
-fn double_tap(tab: BrowserTab, target: Str) {
-  box = tab.bounding_box(target)
-  (x, y) = (box.x + box.width / 2.0, box.y + box.height / 2.0)
-  for _ in 0..2 {
-    surface = css(if tab.is_visible(css("dialog")) { "dialog" } else { "html" })
-    corner = tab.bounding_box(surface)
-    tab.finger_down(surface, x - corner.x, y - corner.y)
-    tab.finger_up()
-    wait(300ms)
-  }
-}
-
-fn double_press(tab: BrowserTab, target: Str) {
-  if each(true, false) { tab.double_click(target) } else { double_tap(tab, target) }
 }
 
 test "of all that spends time, only Next week counts a double click or a double tap twice" {

@@ -1,0 +1,65 @@
+import test_tabs { BrowserTab, css, wait }
+import ../rules/playing { off }
+import ../steps { clock_in, double_press, open_app, resume }
+
+with test_tabs
+
+// Lists the log's entries, oldest first.
+fn deeds(tab: BrowserTab) -> List<Text> {
+  open_app(tab, "Your log")
+  tab.texts(css(".deed")).reversed()
+}
+
+test "a double press switches DOT on, and a separate click switches it off" {
+  set_time_limit(120s)
+  tab = resume([off(:dot), :wait])
+  tab.click("DOT")
+  double_press(tab, "Switch on")
+  expect tab.is_visible("Running. It needs no other machine.")
+  expect deeds(tab) == ["Switched off DOT", "Switched on DOT"]
+
+  tab.click("Switch off")
+  expect tab.texts(css(".unit.off")) == ["DOT"]
+}
+
+test "a double press unplugs a cable or spares a machine, with one entry and in no time" {
+  set_time_limit(120s)
+  tab = clock_in()
+  (part, button, entry, drawn) = each(
+    ("Cable 3", "Unplug", "Unplugged Cable 3", ".wire.loose"),
+    ("DOT", "Quietly spare", "Put the dust sheet over DOT", ".dust-sheet"),
+  )
+  tab.press_in(part, "enter")
+  double_press(tab, button)
+  expect deeds(tab) == [entry] and tab.count(css(drawn)) == 1
+  expect tab.texts(css(".today b")) == ["Mon 4 Jan"]
+}
+
+test "separate clicks, taps and keys each make a move" {
+  set_time_limit(120s)
+  tab = clock_in()
+  tab.press_in("DOT", "enter")
+  press = each("click", "tap", "enter", "space")
+  for button in ["Switch off", "Switch on", "Switch off"] {
+    match press {
+      "click" => tab.click(button)
+      "tap" => {
+        tab.tap(button)
+        wait(500ms)
+      }
+      else => tab.press_in(button, press)
+    }
+  }
+
+  expect deeds(tab) == ["Switched off DOT", "Switched on DOT", "Switched off DOT"]
+}
+
+test "quick taps that switch off two machines aren't a double tap" {
+  tab = clock_in()
+  for machine in ["DOT", "TELEX"] {
+    tab.tap(machine)
+    tab.tap("Switch off")
+  }
+
+  expect deeds(tab) == ["Switched off DOT", "Switched off TELEX"]
+}
