@@ -39,7 +39,7 @@ pub fn resume(moves: List<Move>) -> BrowserTab {
 }
 
 // The second tap lands on the same spot, whatever the first has put there.
-fn double_tap(tab: BrowserTab, target: Str) {
+pub fn double_tap(tab: BrowserTab, target: Str) {
   box = tab.bounding_box(target)
   (x, y) = (box.x + box.width / 2.0, box.y + box.height / 2.0)
   for _ in 0..2 {

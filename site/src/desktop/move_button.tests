@@ -1,6 +1,7 @@
 import test_tabs { BrowserTab, css, wait }
-import ../rules/playing { off }
-import ../steps { clock_in, double_press, open_app, resume }
+import ../rules/logbook { Move }
+import ../rules/playing { off, unplug }
+import ../steps { clock_in, double_press, double_tap, open_app, resume }
 
 with test_tabs
 
@@ -62,4 +63,52 @@ test "quick taps that switch off two machines aren't a double tap" {
   }
 
   expect deeds(tab) == ["Switched off DOT", "Switched off TELEX"]
+}
+
+// Opens the panel on a part, on a screen of either layout.
+fn look_at(part: Str, moves: List<Move>, is_phone: Bool) -> BrowserTab {
+  tab = resume([Move.wait] + moves)
+  if is_phone {
+    tab.resize(390, 800)
+    open_app(tab, "Basement")
+  }
+
+  tab.press_in(part, "enter")
+  tab
+}
+
+// The buttons are read off the page, so one that's added later is tried too.
+test "on every button of the panel that makes a move, a double press does just what one click does" {
+  set_time_limit(120s)
+  is_phone = each(false, true)
+  (part, moves): (Text, List<Move>) = each(
+    ("DOT", []),
+    ("DOT", [off(:dot)]),
+    ("DOT", [Move.spare(:dot)]),
+    ("Cable 4", []),
+    ("Cable 4", [unplug(:payslips), :trace(:payslips)]),
+  )
+  offered = css(".inspector .actions button:not([aria-disabled=true], [aria-haspopup])")
+  tab = look_at(part, moves, is_phone)
+  (before, buttons) = (tab.stored(:local, "year"), tab.texts(offered))
+  expect not buttons.is_empty()
+  for button in buttons {
+    var saves = List<Text?>()
+    for is_double in [false, true] {
+      tab.store(:local, "year", before)
+      wait(1s)
+      if not is_double {
+        tab.click(button)
+      } else if is_phone {
+        double_tap(tab, button)
+      } else {
+        tab.double_click(button)
+      }
+
+      saves.push(tab.stored(:local, "year"))
+      if tab.is_visible("Back downstairs") { tab.press("escape") }
+    }
+
+    expect saves[0] != before and saves[1] == saves[0]
+  }
 }
