@@ -40,6 +40,7 @@ view Hints() {
   </ul>
 }
 
+// The buttons have a key here and for a cable, so that taps for two parts aren't a double tap.
 view MachineDetails(machine: Machine) {
   live log = session.year.log
   live is_on = wiring.is_on(@log, machine)
@@ -49,7 +50,7 @@ view MachineDetails(machine: Machine) {
   <header>
     <h3>{machine.title}</h3>
     <span class="muted">{machine.model}</span>
-    <div class="actions">
+    <div class="actions" key={machine.name}>
       <MoveButton
         class.danger={@is_on}
         move={if @is_on { :disconnect(:machine(machine)) } else { :reconnect(:machine(machine)) }}
@@ -84,7 +85,7 @@ view CableDetails(cable: Cable) {
     <h3>{cable.title()}</h3>
     <span class="muted">"A {cable.kind().name} cable"</span>
     if cable.goes_upstairs() { <span class="tag">{cable.tag}</span> }
-    <div class="actions">
+    <div class="actions" key={cable.name}>
       if cable.goes_upstairs() and not @is_known {
         <MoveButton move={:trace(cable)} label="Trace upstairs"/>
       }

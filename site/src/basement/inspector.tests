@@ -2,7 +2,7 @@
 import test_tabs { BrowserTab, css }
 import ../rules/logbook { Move }
 import ../rules/playing { off, plug_in, stan_helps_bea, unplug, until }
-import ../steps { clock_in, have_tea, open_app, resume }
+import ../steps { clock_in, double_tap, have_tea, open_app, resume }
 import ../world/cables { Cable }
 import ../world/machines { Machine }
 
@@ -170,5 +170,22 @@ test "on a short phone, a long line leaves the buttons that act on the part in s
   for part in ["BIG BEN", "MOTHER's link"] {
     expect line_on(tab, part).starts_with("Would stop: ")
     expect is_in_sight(tab, ".inspector .actions")
+  }
+}
+
+test "a double press makes one move even though the long line goes, and its button moves" {
+  set_time_limit(120s)
+  tab = resume(crowded_year())
+  is_phone = each(false, true)
+  if is_phone {
+    tab.resize(390, 800)
+    open_app(tab, "Basement")
+  }
+
+  tab.press_in("BIG BEN", "enter")
+  for (button, off_count) in [("Switch off", 1), ("Switch on", 0)] {
+    if is_phone { double_tap(tab, button) } else { tab.double_click(button) }
+    expect tab.count(css(".unit.off")) == off_count
+    expect tab.texts(css(".inspector h3")) == ["BIG BEN"] and tab.is_disabled("Show all")
   }
 }

@@ -1,20 +1,20 @@
 import ../rules/logbook { Move }
 import ../session
+import ./once_button { OnceButton }
 
 // A button that makes a move. It says how long that takes, and why it can't be done if it can't.
 pub view MoveButton(move: Move, label: Str, ...button) {
   live refusal = session.year.refusal(move)
 
-  <button
-    type="button"
+  <OnceButton
     aria-disabled={@refusal is not none}
     data-tip={@refusal?.text}
-    on.click={session.play(move)}
+    on.press={session.play(move)}
     ...
   >
     {label}
     if move.weeks() > 0 {
       <small>" ({move.weeks().with_noun("week", "weeks")})"</small>
     }
-  </button>
+  </OnceButton>
 }

@@ -25,5 +25,5 @@ i { flex: 1; height: 12px; background: var(--paper); border: 1px solid #8c8371 }
   .taskbar { flex-wrap: wrap; justify-content: space-between; column-gap: 10px }
   .year { display: none }
   .time-buttons { flex: 1 0 240px }
-  .time-buttons button { flex: 1 }
+  .time-buttons :global(button) { flex: 1 }
 }

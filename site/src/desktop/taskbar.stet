@@ -5,9 +5,8 @@ import ../upstairs/card { FarewellCard }
 import ../world/calendar { Month, last_day, month_of, short_date, weeks_in_year }
 import ../world/machines { quota }
 import ./apps
+import ./once_button { OnceButton }
 import ./start_menu { StartMenu }
-
-const double_tap_ms = 500.0
 
 pub view Taskbar() {
   <footer class="taskbar">
@@ -25,20 +24,12 @@ pub view Taskbar() {
 }
 
 view Waiting() {
-  var last_tap_ms: F64? = none
-
-  // A browser counts the clicks of a mouse, but may call each tap of a finger the first.
-  fn wait_for_mail(press: PointerEvent) {
-    is_second_tap =
-      press.touch and @last_tap_ms is some(last) and press.time_stamp - last < double_tap_ms
-    if press.touch { @last_tap_ms = press.time_stamp }
-    if press.click_count > 1 or is_second_tap { return }
-
+  fn wait_for_mail() {
     session.wait_for_mail()
     apps.open(:help_desk)
   }
 
-  <button on.click={wait_for_mail(event)}>"Wait for mail"</button>
+  <OnceButton on.press={wait_for_mail()}>"Wait for mail"</OnceButton>
   <button class="primary" on.click={session.play(:wait)}>"Next week"</button>
 }
 
