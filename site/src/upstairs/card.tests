@@ -106,6 +106,13 @@ test "the card counts how often someone was cut off" {
   expect tab.is_visible("You noticed 0 of 12 people in time.")
 }
 
+test "Bea doesn't blame a second cut for a timer that failed again in Stan's month" {
+  mended = until(stan_helps_bea(), "8 Nov") + [plug_in(:ovens)]
+  written = written_by(resume(mended + weeks(8)), "bea")
+  expect written[1..] == ["Bea", "Cut off 2 times"]
+  expect written[0].contains("the oven timer") and not written[0].contains("plug")
+}
+
 test "Colin doesn't thank you for keeping BIG BEN off two weeks in every three" {
   round = [off(:big_ben), :wait, :wait, back_on(:big_ben), :wait]
   tab = resume(List.filled(17, round).flat_map(moves => moves) + weeks(1))
