@@ -1,22 +1,34 @@
 // What people write in the farewell card.
 import ../rules/farewell { Quota, Regard }
+import ../rules/game { Game }
 import ../world/calendar { month_of, short_date }
 import ../world/jobs { Job }
 import ../world/people { Person }
 
 // Returns none for someone who leaves their space empty.
-pub fn signature(person: Person, regard: Regard) -> Text? {
-  match regard {
+pub fn signature(game: Game, person: Person) -> Text? {
+  match farewell.regard(game, person) {
     :fond => fond_words(person)
     :thankful(job) =>
       "We never did meet, but I'm told it was you who rescued {job.title}. Thank you."
-    :forgiving(job) => "{forgiving_words(person)} We'll say no more about {job.title}."
-    :weary(job, _) => "Every time I got used to {job.title}, you pulled the plug again."
+    :forgiving(job) =>
+      "{forgiving_words(person, came_up_about(game, job))} We'll say no more about {job.title}."
+    :weary(job, _) => "I had to do without {job.title} more than once. It does wear you down."
     :polite => polite_words(person)
     :unaware(job) => "All the best! I'll think of you in {month_of(job.next_due()).title}, when it's time for {job.title}."
     :disappointed(job) => "You did say you'd see to {job.title}. I'll ask the next one."
     :hurt(_) => none
   }
+}
+
+// The technician went up to the job's person after it failed, in a trouble that was left too long.
+fn came_up_about(game: Game, job: Job) -> Bool {
+  game.troubles.any(trouble => {
+    since = game.log[trouble.symptom.log_size..]
+    trouble.symptom.job == job
+      and trouble.was_left_too_long(game.today)
+      and since.any(entry => entry.move == :visit(job.person) or entry.move == :trace(job.cable))
+  })
 }
 
 pub fn postscript(held: Job) -> Text {
@@ -57,12 +69,14 @@ table fond_words(person: Person) -> Str {
   :bea     => "You're still thin. There's a tin in your bag, and I want it back, so you'll have to visit."
 }
 
-table forgiving_words(person: Person) -> Str {
-  :maureen or :bea         => "I did call you some names, love."
-  :finch or :edith         => "You were late, but you did not pretend otherwise."
-  :joyce or :ines or :noor => "I was cross for a while, and it didn't last."
-  :colin or :dev           => "Took your time, but you turned up."
-  :wilf or :stan or :kit   => "I thought nobody was coming, and then you did."
+table forgiving_words(person: Person, came_up: Bool) -> Str {
+  :maureen or :bea         | _     => "I did call you some names, love."
+  :finch or :edith         | _     => "You were late, but you did not pretend otherwise."
+  :joyce or :ines or :noor | _     => "I was cross for a while, and it didn't last."
+  :colin or :dev           | true  => "Took your time, but you turned up."
+  :colin or :dev           | false => "Took its time, but it's sorted."
+  :wilf or :stan or :kit   | true  => "I thought nobody was coming, and then you did."
+  :wilf or :stan or :kit   | false => "I'd given up hope, and then it all came right."
 }
 
 table polite_words(person: Person) -> Str {

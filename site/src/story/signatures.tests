@@ -1,9 +1,9 @@
 // Whatever the card says that the technician did has to be in the log.
-import ../rules/farewell { regard }
-import ../rules/game { Game, replay }
+import ../rules/game { replay }
 import ../rules/logbook { Move }
-import ../rules/playing { played, plug_in, unplug, weeks }
+import ../rules/playing { finished, off, played, plug_in, unplug, weeks }
 import ../rules/random_years { random_year }
+import ../world/cables { Cable }
 
 type Answer = tea | mend | late_mend | nothing
 
@@ -42,7 +42,7 @@ test "nobody writes of more cuts than their troubles trace to" {
   set_time_limit(120s)
   game = some_year()
   for person in Person.all {
-    words = signature(person, regard(game, person)) else continue
+    words = signature(game, person) else continue
     theirs = game.troubles.filter(trouble => trouble.symptom.job.person == person)
     expect cuts_told_of(words) <= Set.of(theirs.flat_map(trouble => trouble.symptom.causes)).size
   }
@@ -52,7 +52,7 @@ test "nobody writes that you came up to them unless you did, after a job of thei
   set_time_limit(120s)
   game = some_year()
   for person in Person.all {
-    words = signature(person, regard(game, person)) else continue
+    words = signature(game, person) else continue
     if not says_any(words, ["coming", "you came", "turned up", "visited", " tea"]) { continue }
     expect game.troubles.any(trouble => {
       job = trouble.symptom.job
@@ -60,4 +60,15 @@ test "nobody writes that you came up to them unless you did, after a job of thei
       job.person == person and (later.has(:visit(person)) or later.has(:trace(job.cable)))
     })
   }
+}
+
+test "a late mend is only said to be a visit if you went up after the job failed" {
+  (person, cable, came_up, stayed_down) = each(
+    (Person.stan, Cable.forecast, "I thought nobody was coming", "I'd given up hope"),
+    (Person.colin, Cable.hooter, "Took your time, but you turned up.", "Took its time"),
+  )
+  late_mend = [unplug(cable), off(:tock)] + weeks(3) + [plug_in(cable)]
+  tea = [Move.visit(person)]
+  expect signature(finished(late_mend + tea), person)?.starts_with(came_up) == true
+  expect signature(finished(tea + late_mend), person)?.starts_with(stayed_down) == true
 }

@@ -46,7 +46,7 @@ view Signature(person: Person) {
   live regard = farewell.regard(session.year, person)
 
   <li data-signer={person.name} style.animation-delay="{300 + 180 * Int(person)}ms">
-    if signature(person, @regard) is some(words) {
+    if signature(session.year, person) is some(words) {
       <p>{words}</p>
       <b>{person.title}</b>
       if session.year.job_held_by(person) is some(job) {

@@ -64,7 +64,7 @@ test "the card tells a stranger's thanks from a late pardon, and from never havi
     "Noticed in time",
   ]
   expect written_by(tab, "stan") == [
-    "I thought nobody was coming, and then you did. We'll say no more about the rain forecast.",
+    "I'd given up hope, and then it all came right. We'll say no more about the rain forecast.",
     "Stan",
     "Noticed late",
   ]
@@ -99,7 +99,7 @@ test "Maureen remembers a promise, and only finds out about a cut that wasn't ow
 test "the card counts how often someone was cut off" {
   tab = resume(lapse(:labels) + lapse(:labels) + weeks(48))
   expect written_by(tab, "dev") == [
-    "Every time I got used to the parcel labels, you pulled the plug again.",
+    "I had to do without the parcel labels more than once. It does wear you down.",
     "Dev",
     "Cut off 2 times",
   ]
