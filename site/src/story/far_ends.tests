@@ -1,0 +1,36 @@
+// What the panel says of the far end of a cable.
+import test_tabs { BrowserTab, css }
+import ../rules/logbook { Move }
+import ../rules/playing { plug_in, unplug, weeks }
+import ../steps { resume }
+
+with test_tabs
+
+fn scene_on(tab: BrowserTab, cable: Cable) -> Text {
+  if tab.is_visible("See what you missed") { tab.click("See what you missed") }
+  tab.press_in(cable.title(), "enter")
+  tab.texts(css(".inspector p.muted")).join("")
+}
+
+test "a complaint tells you whose the hooter is, but Colin only helps you down if you traced it" {
+  set_time_limit(120s)
+  complaint = [unplug(:hooter), :wait, plug_in(:hooter), :wait]
+  is_over = each(false, true)
+  tab = resume(complaint + weeks(if is_over { 50 } else { 0 }))
+  if is_over {
+    expect tab.has_text(css("[data-signer=colin]"), "We never did meet")
+  }
+
+  scene = scene_on(tab, :hooter)
+  expect tab.is_visible("Colin needs it for the factory hooter, every working day.")
+  expect scene.starts_with("It ends at the factory hooter.") and not scene.contains("you")
+
+  traced = resume([Move.trace(:hooter)] + weeks(if is_over { 50 } else { 0 }))
+  expect scene_on(traced, :hooter)
+    == "It ends at the factory hooter. You establish this at one o'clock exactly, from a foot away. Colin helps you down."
+}
+
+test "after a year of waiting, you can read of Kit's textbooks, and he asks you nothing" {
+  scene = scene_on(resume(weeks(52)), :night_school)
+  expect scene.contains("electronics textbooks") and not scene.contains("asks you")
+}
