@@ -1,8 +1,9 @@
 // What the panel says of the far end of a cable.
 import test_tabs { BrowserTab, css }
 import ../rules/logbook { Move }
-import ../rules/playing { plug_in, unplug, weeks }
+import ../rules/playing { back_on, off, plug_in, unplug, weeks }
 import ../steps { resume }
+import ../world/machines { Machine }
 
 with test_tabs
 
@@ -33,4 +34,31 @@ test "a complaint tells you whose the hooter is, but Colin only helps you down i
 test "after a year of waiting, you can read of Kit's textbooks, and he asks you nothing" {
   scene = scene_on(resume(weeks(52)), :night_school)
   expect scene.contains("electronics textbooks") and not scene.contains("asks you")
+}
+
+// These name the technician, or have somebody talking to them.
+const signs_of_a_visit: List<Text> = ["you", "says that", "thought that"]
+
+fn tells_of_a_visit(scene: Text) -> Bool {
+  signs_of_a_visit.any(sign => scene.lower_ascii().contains(sign))
+}
+
+test "every untraced cable that you know of has a scene, and you're in none of them" {
+  set_time_limit(120s)
+  all_off = Machine.all.map(off)
+  all_on = Machine.all.map(back_on)
+
+  // By 13 December every job has been due, and so each has complained unless it's quiet.
+  (moves, known) = each(
+    (weeks(52), 24),
+    (all_off + weeks(52), 24),
+    (all_off + weeks(49), 12),
+    (all_off + weeks(49) + all_on, 12),
+  )
+  tab = resume(moves)
+  var scenes = List<Text>()
+  for cable in Cable.all.filter(it => it.goes_upstairs()) { scenes.push(scene_on(tab, cable)) }
+
+  expect scenes.count(scene => not scene.is_empty()) == known
+  expect scenes.filter(tells_of_a_visit) == []
 }
