@@ -103,7 +103,7 @@ view CableDetails(cable: Cable) {
     <b>{findings.purpose(session.year, cable)}</b>" "
     <span>{findings.last_use(session.year, cable)}</span>
   </p>
-  if cable.goes_upstairs() and @is_known { <p class="muted">{far_end(session.year.log, cable)}</p> }
+  if cable.goes_upstairs() and @is_known { <p class="muted">{far_end(session.year, cable)}</p> }
 }
 
 view WouldStop(part: Part) {

@@ -1,7 +1,7 @@
 // What the panel says of the far end of a cable.
 import test_tabs { BrowserTab, css }
 import ../rules/logbook { Move }
-import ../rules/playing { back_on, off, plug_in, unplug, weeks }
+import ../rules/playing { back_on, off, played, plug_in, unplug, weeks }
 import ../steps { resume }
 import ../world/machines { Machine }
 
@@ -61,4 +61,10 @@ test "every untraced cable that you know of has a scene, and you're in none of t
 
   expect scenes.count(scene => not scene.is_empty()) == known
   expect scenes.filter(tells_of_a_visit) == []
+}
+
+test "a traced cable keeps the scene that has you in it" {
+  upstairs = Cable.all.filter(cable => cable.goes_upstairs())
+  visited = upstairs.filter(cable => tells_of_a_visit(far_end(played([:trace(cable)]), cable)))
+  expect visited.map(cable => cable.number()) == [4, 9, 13, 15, 20, 21, 22]
 }

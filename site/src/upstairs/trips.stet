@@ -30,7 +30,7 @@ pub view TripReport(trip: session.Trip) {
 view FarEnd(cable: Cable, after: Game) {
   if job_on(cable) is some(job) { <Portrait person={job.person} size={104}/> } else { <Cobweb/> }
   <h3>"You follow cable {cable.number()}"</h3>
-  <p class="tale">{far_end(after.log, cable)}</p>
+  <p class="tale">{far_end(after, cable)}</p>
   <p class="finding">{findings.purpose(after, cable)}</p>
 }
 
