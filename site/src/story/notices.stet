@@ -52,6 +52,7 @@ pub fn pinned(game: Game) -> List<Notice> {
 
 fn wording(job: Job, day: Day) -> (Text, Text)? {
   week = day.floor_div(7)
+  is_late = not job.schedule.falls_on(day)
   match job {
     :forecast => ("Today's rain", in_turn(forecasts, day + week))
     :menu => ("This week's dinners", in_turn(dishes, week))
@@ -61,9 +62,17 @@ fn wording(job: Job, day: Day) -> (Text, Text)? {
     )
     :birthdays => ("{month_of(day).title} birthdays", birthday_greeting(day))
     :night_school if day < 0 => ("wanted", "loan of a calculator for one afternoon. no reason")
+    :night_school if is_late => (
+      "wanted",
+      "loan of a fiver. missed the day for my exam and had to beg for a late entry. they charge extra",
+    )
     :night_school => ("wanted", "loan of a soldering iron. its for an exam. level 2!!")
     :lemon_tree if day < 0 =>
       ("Lemons", "Winifred's tree is snug for the winter. There are two lemons.")
+    :lemon_tree if is_late => (
+      "Lemons",
+      "The frost came before the heater did. Four of the five lemons are lost. The tree will live, I think.",
+    )
     :lemon_tree => (
       "Lemons",
       "Safely through the first frost again. There are five this year. Do come and look.",
