@@ -6,6 +6,7 @@ import widgets/tooltips
 import ./basement/basement { Basement }
 import ./desktop/apps
 import ./desktop/dock { Dock }
+import ./desktop/escape
 import ./desktop/frame { Frame }
 import ./desktop/log_window { LogWindow }
 import ./desktop/taskbar { Taskbar }
@@ -24,7 +25,7 @@ const side_by_side = [
 ]
 
 view Page() {
-  <div class="desktop light">
+  <div class="desktop light" on.keydown.escape={escape.hear(event)}>
     <main>
       <h1 class="sr-only">"Who Still Uses This"</h1>
       <Dock/>

@@ -46,7 +46,6 @@ view Choosable(part: Part, children: view()) {
     on.click={selection.choose(part)}
     on.keydown.enter={selection.choose(part)}
     on.keydown.space.prevent={selection.choose(part)}
-    on.keydown.escape={selection.choose(none)}
     on.pointerenter={selection.hover(part)}
     on.pointerleave={selection.hover(none)}
   >

@@ -17,6 +17,7 @@ var wanted = App.help_desk
 // On a wide screen, the basement has a window of its own that's always open.
 pub live listed: List<App> = App.all.filter(app => @is_narrow or app != :basement)
 pub live current: App = if @listed.has(@wanted) { @wanted } else { :help_desk }
+pub live is_basement_showing = not @is_narrow or @current == :basement
 
 pub fn open(app: App) {
   if @listed.has(app) { @wanted = app }
