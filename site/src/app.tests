@@ -1,6 +1,8 @@
 import test_tabs { css, open_tab }
 import ./rules/playing { off, weeks }
-import ./steps { clock_in, open_app, pass_weeks, resume, switch_off }
+import ./steps {
+  at_the_card, clock_in, note_on, open_app, pass_weeks, resume, switch_off, wait_for_card,
+}
 
 with test_tabs
 
@@ -18,7 +20,7 @@ test "Len's note opens for a new game, and afterward only from the menu" {
 }
 
 test "starting again asks first, and the second year gets a card of its own" {
-  tab = resume([off(:dot)] + weeks(52))
+  tab = at_the_card([off(:dot)])
   tab.click("See what you missed")
   tab.click("Play again")
   tab.click("Cancel")
@@ -28,7 +30,7 @@ test "starting again asks first, and the second year gets a card of its own" {
   tab.click("Back to January")
   expect tab.is_visible("52 weeks left") and tab.is_visible("0 of 8 retired")
   expect tab.count(css(".owner, .lead")) == 0
-  for _ in 0..5 { tab.click("Wait for mail") }
+  wait_for_card(tab)
   expect tab.is_visible("0 complaints")
 }
 
@@ -70,7 +72,7 @@ test "an old save opens with its troubles and workarounds, and is judged by toda
   tab = clock_in()
   tab.store(:local, "year", `{"moves":[` + moves + waits + `],"opened":["memo-0","ticket-0"]}`)
   tab.reload()
-  expect tab.texts(css("[data-signer=dev] small")) == ["Let down over the parcel labels"]
+  expect note_on(tab, :dev) == "Let down over the parcel labels"
 
   tab.click("See what you missed")
   open_app(tab, "Staff")

@@ -1,31 +1,16 @@
 // Whole years of favours and busy months, as the player sees them.
-import test_tabs { BrowserTab, css }
+import test_tabs { css }
 import ./rules/logbook { Move }
-import ./rules/playing { outright_win, plug_in, stan_helps_bea, unplug, until, weeks }
-import ./steps { clock_in, have_tea, open_app, resume }
+import ./rules/playing { outright_win, plug_in, stan_helps_bea, unplug, until }
+import ./steps {
+  at_the_card, clock_in, have_tea, note_on, open_app, resume, troubles_of, wait_for_card,
+  written_by,
+}
 import ./world/jobs { Job }
 
 with test_tabs
 
 const postscript = "P.S. I'm still seeing to the oven timer for Bea."
-
-fn wait_for_card(tab: BrowserTab) {
-  while tab.is_visible("Wait for mail") { tab.click("Wait for mail") }
-}
-
-fn at_the_card(moves: [Move]) -> BrowserTab { resume(until(moves, "27 Dec") + weeks(1)) }
-
-fn note_on(tab: BrowserTab, signer: Str) -> Text {
-  tab.texts(css("[data-signer={signer}] small")).join("")
-}
-
-// Closes the card, and returns the date and the report of each of that person's troubles.
-fn troubles_of(tab: BrowserTab, name: Str) -> List<Text> {
-  if tab.is_visible("See what you missed") { tab.click("See what you missed") }
-  open_app(tab, "Staff")
-  tab.press_in(name, "enter")
-  tab.texts(css(".job > small, .job > .outcome"))
-}
 
 fn heater_cut_too() -> List<Move> {
   stan_helps_bea() + [:trace(:lemon_tree), unplug(:lemon_tree)]
@@ -37,9 +22,9 @@ test "Stan can't help two people, or even one in November" {
   expect have_tea(tab, "Miss Marlow")[0]
     == "Miss Marlow knows no other way to manage the lemon tree's heater. Stan is already helping Bea. You promise to mend it."
   wait_for_card(tab)
-  expect note_on(tab, "bea") == "Noticed late" and note_on(tab, "stan") == "You never met"
+  expect note_on(tab, :bea) == "Noticed late"
+  expect written_by(tab, :stan)[2..] == [postscript, "You never met"]
   expect tab.is_visible("Miss Marlow passed it on without signing.")
-  expect tab.texts(css("[data-signer=stan] .postscript")) == [postscript]
   expect troubles_of(tab, "Bea")[2..]
     == ["Complained on Mon 1 Nov", "Stan was busy in November. Stan had time again on Wed 1 Dec."]
   expect troubles_of(tab, "Miss Marlow") == ["Went quiet on Wed 3 Nov", "It was never put right."]
@@ -57,7 +42,7 @@ test "Bea hands Stan back for Miss Marlow, and lends her a timer in November" {
   later = resume(until(heater_cut_too() + teas, "1 Nov"))
   expect have_tea(later, "Miss Marlow")[0].ends_with("Miss Marlow shares Bea's timer.")
   wait_for_card(later)
-  expect note_on(later, "bea") == "Noticed in time" and note_on(later, "edith") == "Noticed in time"
+  expect note_on(later, :bea) == "Noticed in time" and note_on(later, :edith) == "Noticed in time"
   expect later.is_visible("0 silences") and later.count(css(".postscript")) == 0
 }
 
@@ -87,7 +72,7 @@ test "Stan gives warning, and Bea's complaint traces to her own cable" {
     ("Let down over the oven timer", "Bea gave up on you, and found another way on Mon 15 Nov.")
   }
 
-  expect note_on(tab, "bea") == note
+  expect note_on(tab, :bea) == note
   expect troubles_of(tab, "Bea")[3]
     == "Stan was busy in November. {ending} Bea shares Miss Marlow's timer."
 }
@@ -95,14 +80,14 @@ test "Stan gives warning, and Bea's complaint traces to her own cable" {
 test "Bea's own cable can cover Stan's month" {
   mended = until(stan_helps_bea(), "25 Oct") + [plug_in(:ovens)]
   tab = at_the_card(until(mended, "6 Dec") + [unplug(:ovens)])
-  expect tab.is_visible("1 complaint") and note_on(tab, "bea") == "Noticed in time"
-  expect tab.texts(css("[data-signer=stan] .postscript")) == [postscript]
+  expect tab.is_visible("1 complaint") and note_on(tab, :bea) == "Noticed in time"
+  expect written_by(tab, :stan)[2..] == [postscript, "You never met"]
 }
 
 test "a short wait for Stan is in time, but isn't thanked" {
   mended = until([:trace(:ovens), unplug(:ovens), :visit(:bea)], "25 Oct") + [plug_in(:ovens)]
   tab = at_the_card(until(mended, "29 Nov") + [unplug(:ovens)])
-  expect note_on(tab, "bea") == "Noticed in time"
+  expect note_on(tab, :bea) == "Noticed in time"
   tab.click("See what you missed")
   open_app(tab, "Help desk")
   tab.click(css(".subject", text: "No buns"))
@@ -124,7 +109,7 @@ test "nobody chooses Stan in November, and Miss Marlow asks him herself in Decem
     "Went quiet on Wed 3 Nov",
     "Miss Marlow gave up on you, and found another way on Wed 1 Dec. Stan sees to it for Miss Marlow, by a pocket watch. Stan's busy month is November.",
   ]
-  expect note_on(at_the_card(december + [Move.visit(:edith)]), "edith")
+  expect note_on(at_the_card(december + [Move.visit(:edith)]), :edith)
     == "Finds out on Wed 1 Nov 2000"
 }
 
@@ -135,20 +120,20 @@ fn cut_in_december(job: Job) -> List<Move> {
 
 test "Miss Marlow finds out next year that Stan is busy when the heater is needed" {
   tab = at_the_card(cut_in_december(:lemon_tree))
-  expect note_on(tab, "edith") == "Finds out on Wed 1 Nov 2000"
-  expect tab.has_text(css("[data-signer=edith]"), "I'll think of you in November")
-  expect tab.texts(css("[data-signer=stan] .postscript"))
-    == ["P.S. I'm still seeing to the lemon tree's heater for Miss Marlow."]
+  expect note_on(tab, :edith) == "Finds out on Wed 1 Nov 2000"
+  expect written_by(tab, :edith)[0].contains("I'll think of you in November")
+  expect written_by(tab, :stan)[2..]
+    == ["P.S. I'm still seeing to the lemon tree's heater for Miss Marlow.", "You never met"]
   expect tab.is_visible("You noticed 0 of 12 people in time.")
 }
 
 test "Stan's help is enough if the job's own cable is back, or it's next due in January" {
   mended = at_the_card(cut_in_december(:lemon_tree) + [plug_in(:lemon_tree)])
-  expect note_on(mended, "edith") == "Noticed in time"
+  expect note_on(mended, :edith) == "Noticed in time"
 
   ovens = at_the_card(cut_in_december(:ovens))
-  expect note_on(ovens, "bea") == "Noticed in time"
-  expect ovens.texts(css("[data-signer=stan] .postscript")) == [postscript]
+  expect note_on(ovens, :bea) == "Noticed in time"
+  expect written_by(ovens, :stan)[2..] == [postscript, "You never met"]
 }
 
 test "Bea's printer is only lent once, even in a year that was saved when it was lent twice" {

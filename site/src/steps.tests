@@ -2,6 +2,8 @@
 import json
 import test_tabs { BrowserTab, css, open_tab, wait }
 import ./rules/logbook { Move }
+import ./rules/playing { whole_year }
+import ./world/people { Person }
 
 pub fn clock_in() -> BrowserTab {
   tab = open_tab("/")
@@ -36,6 +38,29 @@ pub fn resume(moves: List<Move>) -> BrowserTab {
   tab.store(:local, "year", "\{\"moves\":{json.encode(moves)}}")
   tab.reload()
   tab
+}
+
+// Opens the page on the card that these moves lead to.
+pub fn at_the_card(moves: [Move]) -> BrowserTab { resume(whole_year(moves)) }
+
+// Lets the rest of the year go by, in a tab that's already open.
+pub fn wait_for_card(tab: BrowserTab) {
+  while tab.is_visible("Wait for mail") { tab.click("Wait for mail") }
+}
+
+// Returns their words, their name, any P.S., and last the technician's note.
+pub fn written_by(tab: BrowserTab, signer: Person) -> List<Text> {
+  tab.texts(css("[data-signer={signer.name}] > *"))
+}
+
+pub fn note_on(tab: BrowserTab, signer: Person) -> Text? { written_by(tab, signer).last() }
+
+// Closes the card, and returns the date and the report of each of that person's troubles.
+pub fn troubles_of(tab: BrowserTab, name: Str) -> List<Text> {
+  if tab.is_visible("See what you missed") { tab.click("See what you missed") }
+  open_app(tab, "Staff")
+  tab.press_in(name, "enter")
+  tab.texts(css(".job > small, .job > .outcome"))
 }
 
 // The second tap lands on the same spot, whatever the first has put there.

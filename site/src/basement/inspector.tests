@@ -2,7 +2,7 @@
 import test_tabs { BrowserTab, css }
 import ../rules/logbook { Move }
 import ../rules/playing { off, plug_in, stan_helps_bea, unplug, until }
-import ../steps { clock_in, double_tap, have_tea, open_app, resume }
+import ../steps { clock_in, double_tap, have_tea, open_app, resume, wait_for_card }
 import ../world/cables { Cable }
 import ../world/machines { Machine }
 
@@ -42,7 +42,7 @@ test "TELEX would stop nothing, and has no line once it's off, nor has any part 
   expect line_on(tab, "Cable 7") == nothing and line_on(tab, "TELEX") == nothing
   tab.click("Switch off")
   expect line(tab) == "" and tab.is_visible("1 of 8 retired")
-  while tab.is_visible("Wait for mail") { tab.click("Wait for mail") }
+  wait_for_card(tab)
   tab.click("See what you missed")
   for title in Cable.all.map(cable => cable.title()) + Machine.all.map(it => "{it.title}") {
     expect line_on(tab, title) == ""

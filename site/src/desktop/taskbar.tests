@@ -4,6 +4,17 @@ import ../steps { clock_in, double_press, open_app, resume, switch_off }
 
 with test_tabs
 
+test "in a quiet year, Wait for mail stops at each of four memos, and then at the card" {
+  tab = clock_in()
+  for date in ["Mon 29 Mar", "Mon 28 Jun", "Mon 27 Sep", "Mon 6 Dec", "Fri 31 Dec"] {
+    expect not tab.is_visible("Sorry you're leaving")
+    tab.click("Wait for mail")
+    expect tab.texts(css(".today b")) == [date]
+  }
+
+  expect tab.is_visible("Sorry you're leaving")
+}
+
 test "a double click on Wait for mail stops at Dev's complaint, and a separate click goes on" {
   tab = clock_in()
   switch_off(tab, "DOT")

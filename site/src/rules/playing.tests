@@ -26,6 +26,13 @@ pub fn stan_helps_bea() -> List<Move> { [unplug(:ovens), :wait, :visit(:bea)] }
 pub fn until(moves: [Move], monday: Str) -> List<Move> {
   week =
     List.filled_by(52, week => short_date(7 * week)).find("Mon {monday}") else panic("not a Monday")
+  until_week(moves, week)
+}
+
+// Adds waits to the moves until the year is over.
+pub fn whole_year(moves: [Move]) -> List<Move> { until_week(moves, 52) }
+
+fn until_week(moves: [Move], week: Size) -> List<Move> {
   moves + weeks(week - moves.sum(move => move.weeks()))
 }
 
@@ -40,11 +47,7 @@ pub fn played(moves: [Move]) -> Game {
 }
 
 // Plays the moves, and then waits for the year to end.
-pub fn finished(moves: [Move]) -> Game {
-  var game = played(moves)
-  while game.play(:wait) {}
-  game
-}
+pub fn finished(moves: [Move]) -> Game { played(whole_year(moves)) }
 
 // Seven machines go and an eighth is spared, without any job ever being broken when it's needed.
 pub fn careful_plan() -> List<Move> {

@@ -1,8 +1,8 @@
 // What the panel says of the far end of a cable.
 import test_tabs { BrowserTab, css }
 import ../rules/logbook { Move }
-import ../rules/playing { back_on, off, played, plug_in, unplug, weeks }
-import ../steps { resume }
+import ../rules/playing { back_on, off, played, plug_in, unplug, until, whole_year }
+import ../steps { at_the_card, resume, written_by }
 import ../world/machines { Machine }
 
 with test_tabs
@@ -17,22 +17,23 @@ test "a complaint tells you whose the hooter is, but Colin only helps you down i
   set_time_limit(120s)
   complaint = [unplug(:hooter), :wait, plug_in(:hooter), :wait]
   is_over = each(false, true)
-  tab = resume(complaint + weeks(if is_over { 50 } else { 0 }))
+  tab = if is_over { at_the_card(complaint) } else { resume(complaint) }
   if is_over {
-    expect tab.has_text(css("[data-signer=colin]"), "We never did meet")
+    expect written_by(tab, :colin)[0].contains("We never did meet")
   }
 
   scene = scene_on(tab, :hooter)
   expect tab.is_visible("Colin needs it for the factory hooter, every working day.")
   expect scene.starts_with("It ends at the factory hooter.") and not scene.contains("you")
 
-  traced = resume([Move.trace(:hooter)] + weeks(if is_over { 50 } else { 0 }))
+  trip: List<Move> = [:trace(:hooter)]
+  traced = if is_over { at_the_card(trip) } else { resume(trip) }
   expect scene_on(traced, :hooter)
     == "It ends at the factory hooter. You establish this at one o'clock exactly, from a foot away. Colin helps you down."
 }
 
 test "after a year of waiting, you can read of Kit's textbooks, and he asks you nothing" {
-  scene = scene_on(resume(weeks(52)), :night_school)
+  scene = scene_on(at_the_card([]), :night_school)
   expect scene.contains("electronics textbooks") and not scene.contains("asks you")
 }
 
@@ -50,10 +51,10 @@ test "every untraced cable that you know of has a scene, and you're in none of t
 
   // By 13 December every job has been due, and so each has complained unless it's quiet.
   (moves, known) = each(
-    (weeks(52), 24),
-    (all_off + weeks(52), 24),
-    (all_off + weeks(49), 12),
-    (all_off + weeks(49) + all_on, 12),
+    (whole_year([]), 24),
+    (whole_year(all_off), 24),
+    (until(all_off, "13 Dec"), 12),
+    (until(all_off, "13 Dec") + all_on, 12),
   )
   tab = resume(moves)
   var scenes = List<Text>()

@@ -1,37 +1,30 @@
-import test_tabs { BrowserTab, css }
+import test_tabs { css }
 import ../rules/logbook { Move }
 import ../rules/playing {
   back_on, careful_plan, lapse, off, plug_in, stan_helps_bea, unplug, until, weeks,
 }
-import ../steps { clock_in, have_tea, resume }
+import ../steps { at_the_card, clock_in, have_tea, note_on, resume, wait_for_card, written_by }
 
 with test_tabs
 
-fn written_by(tab: BrowserTab, signer: Str) -> List<Text> {
-  tab.texts(css("[data-signer={signer}] > *"))
-}
-
 test "a year of waiting ends in a polite card" {
   tab = clock_in()
-  for _ in 0..5 { tab.click("Wait for mail") }
+  wait_for_card(tab)
   expect tab.is_visible("You noticed 0 of 12 people in time.") and tab.count(css(".wet")) == 12
   expect tab.has_text(css(".signatures .director"), "with a skip")
 }
 
 test "the card tells apart who was noticed, who was let down and who has yet to find out" {
-  tab = resume(
-    [off(:pigeon), off(:gossip), off(:caxton), Move.visit(:colin)]
-      + weeks(20)
-      + [off(:domesday)]
-      + weeks(31)
+  tab = at_the_card(
+    [off(:pigeon), off(:gossip), off(:caxton), Move.visit(:colin)] + weeks(20) + [off(:domesday)]
   )
   expect tab.texts(css(".totals li"))
     == ["4 machines off", "1 complaint", "5 silences", "4 new friendships"]
   expect tab.attribute(css(".dry"), "data-person") == "colin"
-  expect written_by(tab, "colin")[1..] == ["Colin", "Noticed in time"]
-  expect written_by(tab, "stan")
+  expect written_by(tab, :colin)[1..] == ["Colin", "Noticed in time"]
+  expect written_by(tab, :stan)
     == ["Stan passed it on without signing.", "Let down over the rain forecast"]
-  expect written_by(tab, "maureen") == [
+  expect written_by(tab, :maureen) == [
     "All the best! I'll think of you in April, when it's time for the tax forms.",
     "Maureen",
     "Finds out on Tue 11 Apr 2000",
@@ -47,7 +40,7 @@ test "the card tells apart who was noticed, who was let down and who has yet to 
 }
 
 test "tea in the last week is told before the card opens, and counts" {
-  tab = resume(careful_plan() + weeks(37))
+  tab = resume(until(careful_plan(), "27 Dec"))
   expect have_tea(tab, "Stan").size == 1
   expect tab.is_visible("You noticed 1 of 12 people in time.")
   expect tab.has_text(css(".signatures .director"), "Eight, on paper.")
@@ -55,50 +48,50 @@ test "tea in the last week is told before the card opens, and counts" {
 }
 
 test "the card tells a stranger's thanks from a late pardon, and from never having met" {
-  tab = resume(
-    [off(:pigeon), off(:temp2), :wait, back_on(:temp2)] + weeks(8) + [back_on(:pigeon)] + weeks(43)
+  tab = at_the_card(
+    [off(:pigeon), off(:temp2), :wait, back_on(:temp2)] + weeks(8) + [back_on(:pigeon)]
   )
-  expect written_by(tab, "joyce") == [
+  expect written_by(tab, :joyce) == [
     "We never did meet, but I'm told it was you who rescued the birthday list. Thank you.",
     "Joyce",
     "Noticed in time",
   ]
-  expect written_by(tab, "stan") == [
+  expect written_by(tab, :stan) == [
     "I'd given up hope, and then it all came right. We'll say no more about the rain forecast.",
     "Stan",
     "Noticed late",
   ]
-  expect written_by(tab, "finch") == ["Regards.", "Mr Finch", "You never met"]
+  expect written_by(tab, :finch) == ["Regards.", "Mr Finch", "You never met"]
   expect tab.is_visible("You noticed 1 of 12 people in time.")
 }
 
 test "the director is only pleased when eight are really off" {
-  tab = resume(careful_plan() + [:uncover, off(:tock)] + weeks(38))
+  tab = at_the_card(careful_plan() + [:uncover, off(:tock)])
   expect tab.has_text(css(".signatures .director"), "Half the basement, as asked.")
   expect tab.is_visible("8 machines off")
 }
 
 test "Maureen remembers a promise, and only finds out about a cut that wasn't owned up to" {
-  // The tea is on 19 April, and finds no way.
+  // The tea finds no way.
   cut_and_tea = [
     unplug(:tax), unplug(:ledger), unplug(:birthdays), :visit(:maureen), plug_in(:ledger),
     plug_in(:birthdays),
   ]
-  told = resume([Move.trace(:tax)] + weeks(13) + cut_and_tea + weeks(36))
-  expect written_by(told, "maureen") == [
+  told = at_the_card(until([Move.trace(:tax)], "19 Apr") + cut_and_tea)
+  expect written_by(told, :maureen) == [
     "You did say you'd see to the tax forms. I'll ask the next one.",
     "Maureen",
     "Promised, never mended",
   ]
   expect told.attribute(css(".dry"), "data-person") == "finch"
 
-  untold = resume(weeks(15) + cut_and_tea + weeks(36))
-  expect written_by(untold, "maureen")[2] == "Finds out on Tue 11 Apr 2000"
+  untold = at_the_card(until([], "19 Apr") + cut_and_tea)
+  expect note_on(untold, :maureen) == "Finds out on Tue 11 Apr 2000"
 }
 
 test "the card counts how often someone was cut off" {
-  tab = resume(lapse(:labels) + lapse(:labels) + weeks(48))
-  expect written_by(tab, "dev") == [
+  tab = at_the_card(lapse(:labels) + lapse(:labels))
+  expect written_by(tab, :dev) == [
     "I had to do without the parcel labels more than once. It does wear you down.",
     "Dev",
     "Cut off 2 times",
@@ -108,15 +101,15 @@ test "the card counts how often someone was cut off" {
 
 test "Bea doesn't blame a second cut for a timer that failed again in Stan's month" {
   mended = until(stan_helps_bea(), "8 Nov") + [plug_in(:ovens)]
-  written = written_by(resume(mended + weeks(8)), "bea")
+  written = written_by(at_the_card(mended), :bea)
   expect written[1..] == ["Bea", "Cut off 2 times"]
   expect written[0].contains("the oven timer") and not written[0].contains("plug")
 }
 
 test "Colin doesn't thank you for keeping BIG BEN off two weeks in every three" {
   round = [off(:big_ben), :wait, :wait, back_on(:big_ben), :wait]
-  tab = resume(List.filled(17, round).flat_map(moves => moves) + weeks(1))
-  expect written_by(tab, "colin")[1..] == ["Colin", "Cut off 17 times"]
+  tab = at_the_card(List.filled(17, round).flat_map(moves => moves))
+  expect written_by(tab, :colin)[1..] == ["Colin", "Cut off 17 times"]
 
   // Kit only needs the exam entry once, so it only fails once.
   expect tab.attribute(css(".dry"), "data-person") == "kit"
@@ -124,16 +117,16 @@ test "Colin doesn't thank you for keeping BIG BEN off two weeks in every three" 
 }
 
 test "a helper who holds a job adds a P.S., but only if they sign" {
-  signs = resume(until(stan_helps_bea() + [plug_in(:ovens)], "27 Dec") + weeks(1))
-  expect written_by(signs, "stan") == [
+  signs = at_the_card(stan_helps_bea() + [plug_in(:ovens)])
+  expect written_by(signs, :stan) == [
     "Saw your light on, some nights.",
     "Stan",
     "P.S. I'm still seeing to the oven timer for Bea.",
     "You never met",
   ]
+  expect signs.texts(css(".postscript")) == [written_by(signs, :stan)[2]]
 
-  refuses =
-    resume(until(stan_helps_bea() + [plug_in(:ovens)], "27 Dec") + [off(:pigeon), Move.wait])
-  expect written_by(refuses, "stan")
+  refuses = at_the_card(until(stan_helps_bea() + [plug_in(:ovens)], "27 Dec") + [off(:pigeon)])
+  expect written_by(refuses, :stan)
     == ["Stan passed it on without signing.", "Let down over the rain forecast"]
 }

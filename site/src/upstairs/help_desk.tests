@@ -1,6 +1,8 @@
 import test_tabs { css, open_tab }
 import ../rules/playing { back_on, off, unplug, weeks }
-import ../steps { clock_in, have_tea, open_app, resume, pass_weeks, switch_off }
+import ../steps {
+  clock_in, have_tea, note_on, open_app, pass_weeks, resume, switch_off, wait_for_card,
+}
 
 with test_tabs
 
@@ -88,9 +90,9 @@ test "Dev's ticket suggests tea once he has coped alone, and the card says wheth
     expect tab.texts(css(".outcome")) == [report]
   }
 
-  while tab.is_visible("Wait for mail") { tab.click("Wait for mail") }
-  expect tab.texts(css("[data-signer=dev] small"))
-    == [if makes_amends { "Noticed late" } else { "Let down over the parcel labels" }]
+  wait_for_card(tab)
+  expect note_on(tab, :dev)
+    == if makes_amends { "Noticed late" } else { "Let down over the parcel labels" }
 }
 
 test "a closed ticket has a tea button for as long as it suggests tea" {

@@ -1,6 +1,6 @@
 import test_tabs { BrowserTab, css }
 import ../rules/playing { plug_in, unplug, until }
-import ../steps { clock_in, open_app, pass_weeks, resume, switch_off }
+import ../steps { clock_in, note_on, open_app, pass_weeks, resume, switch_off, wait_for_card }
 
 with test_tabs
 
@@ -57,7 +57,6 @@ test "late yearly notices tell of a late entry and of lost lemons, though both w
   expect lemons[0].contains("lost") and not lemons[0].contains("Safely")
   expect tab.count(css(".stale")) == 0
 
-  pass_weeks(tab, 6)
-  expect tab.texts(css("[data-signer=edith] small, [data-signer=kit] small"))
-    == ["Noticed in time", "Noticed in time"]
+  wait_for_card(tab)
+  expect note_on(tab, :edith) == "Noticed in time" and note_on(tab, :kit) == "Noticed in time"
 }
