@@ -1,5 +1,5 @@
 import test_tabs { css }
-import ../rules/playing { back_on, off }
+import ../rules/playing { back_on, off, unplug }
 import ../steps { clock_in, have_tea, open_app, resume, pass_weeks, switch_off }
 import ../world/cables { Cable }
 import ../world/machines { Machine }
@@ -67,6 +67,16 @@ test "sparing a second machine moves the dust sheet" {
 
   expect tab.texts(css(".unit:has(.dust-sheet)")) == ["TOCK"]
   expect tab.is_visible("1 of 8 retired") and tab.is_disabled("Switch off")
+}
+
+test "a spared machine is no use without its link, and the link says what depends on it" {
+  tab = resume([unplug(:bertha_link), :spare(:bertha)])
+  tab.press_in("BERTHA", "enter")
+  expect tab.texts(css(".inspector .state")) == [
+    "Counted as retired, and running under your one dust sheet, but no use while BERTHA's link is unplugged.",
+  ]
+  tab.press_in("BERTHA's link", "enter")
+  expect tab.texts(css(".inspector .state b")) == ["Everything on BERTHA depends on it."]
 }
 
 test "workarounds show in the basement as new dependencies" {

@@ -69,3 +69,21 @@ test "a traced cable keeps the scene that has you in it" {
   visited = upstairs.filter(cable => tells_of_a_visit(far_end(played([:trace(cable)]), cable)))
   expect visited.map(cable => cable.number()) == [4, 9, 13, 15, 20, 21, 22]
 }
+
+test "Maureen only lifts her feet if you trace her cable, even when it's dead" {
+  tab = resume([unplug(:payslips)])
+  tab.press_in("Cable 4", "enter")
+  tab.click("Trace upstairs (2 weeks)")
+  expect tab.texts(css(".tale")) == [
+    "It comes up under the desk of Maureen, who lifts her feet for you without losing her place in a column. Nothing is getting through.",
+  ]
+  expect scene_on(resume(until([unplug(:payslips)], "1 Feb")), :payslips)
+    == "It comes up under the desk of Maureen, who has never once lost her place in a column. Nothing is getting through."
+}
+
+test "Inês reads an old order until her cable is back in" {
+  tab = resume([unplug(:orders), :wait])
+  expect scene_on(tab, :orders).contains("reading an old order aloud")
+  tab.click("Plug back in")
+  expect scene_on(tab, :orders).contains("reading an order aloud")
+}

@@ -3,7 +3,9 @@ import ../rules/logbook { Move }
 import ../rules/playing {
   back_on, careful_plan, lapse, off, plug_in, stan_helps_bea, unplug, until, weeks,
 }
-import ../steps { at_the_card, clock_in, have_tea, note_on, resume, wait_for_card, written_by }
+import ../steps {
+  at_the_card, clock_in, have_tea, note_on, resume, troubles_of, wait_for_card, written_by,
+}
 
 with test_tabs
 
@@ -129,4 +131,40 @@ test "a helper who holds a job adds a P.S., but only if they sign" {
   refuses = at_the_card(until(stan_helps_bea() + [plug_in(:ovens)], "27 Dec") + [off(:pigeon)])
   expect written_by(refuses, :stan)
     == ["Stan passed it on without signing.", "Let down over the rain forecast"]
+}
+
+test "tea on the day of a cut comes before Dev's complaint, and a week later it's in time" {
+  set_time_limit(120s)
+  tab = resume([off(:dot)])
+  expect have_tea(tab, "Dev") == ["Dev counts on the parcel labels, every working day."]
+  wait_for_card(tab)
+  expect written_by(tab, :dev)[0] == "Dev passed it on without signing."
+  expect troubles_of(tab, "Dev") == [
+    "Complained on Mon 4 Jan",
+    "Dev gave up on you, and found another way on Mon 18 Jan. Dev has run a lead down the stairs to BERTHA.",
+  ]
+
+  later = at_the_card(until([off(:dot)], "11 Jan") + [Move.visit(:dev)])
+  expect note_on(later, :dev) == "Noticed in time"
+}
+
+test "no amends can be made for coping in the last week, though tea that morning is in time" {
+  cut = until([], "13 Dec") + [unplug(:labels)]
+  tab = at_the_card(cut)
+  expect note_on(tab, :dev) == "Let down over the parcel labels"
+  expect troubles_of(tab, "Dev") == [
+    "Complained on Mon 13 Dec",
+    "Dev gave up on you, and found another way on Mon 27 Dec. Dev has run a lead down the stairs to BERTHA.",
+  ]
+  expect note_on(at_the_card(until(cut, "27 Dec") + [Move.visit(:dev)]), :dev) == "Noticed in time"
+}
+
+test "Stan writes that you came if you traced his cable after it failed, and not before" {
+  (cut, mend, trip) = (unplug(:forecast), plug_in(:forecast), Move.trace(:forecast))
+  (moves, words) = each(
+    (until([cut], "25 Jan") + [mend, trip], "I thought nobody was coming, and then you did."),
+    (until([trip, cut], "8 Feb") + [mend], "I'd given up hope, and then it all came right."),
+  )
+  expect written_by(at_the_card(moves), :stan)
+    == ["{words} We'll say no more about the rain forecast.", "Stan", "Noticed late"]
 }

@@ -104,3 +104,40 @@ test "a closed ticket has a tea button for as long as it suggests tea" {
   expect tab.texts(css(".letter h3")) == ["Gerald is sulking"]
   expect not tab.is_visible("Go up for tea (1 week)")
 }
+
+test "the director's memos count the spared machine, and judge the count against that day's target" {
+  tab = resume([off(:telex), :spare(:tock)])
+  for (date, body) in [
+    (
+      "Fri 26 Mar",
+      "By now I had hoped to see 2 machines retired. Your log shows 2. That is satisfactory. Do not let it go to your head.",
+    ),
+    (
+      "Fri 25 Jun",
+      "By now I had hoped to see 4 machines retired. Your log shows 2. I understand that they have switches on them.",
+    ),
+  ] {
+    tab.click("Wait for mail")
+    expect tab.is_visible("Mr Strake, Finance director · {date}")
+    expect tab.texts(css(".letter .body")) == [body]
+  }
+}
+
+test "a ticket says that a lead has failed too, and traces to both cuts" {
+  tab = resume([unplug(:labels), :wait, :visit(:dev), off(:bertha), :wait])
+  expect tab.is_visible("Dev, Dispatch · Mon 18 Jan")
+  expect tab.texts(css(".letter .body"))[0].ends_with(" And my own lead has stopped helping.")
+  tab.click("Trace it to your log")
+  expect tab.is_visible("The workaround was broken too:")
+  expect tab.texts(css(".entry")) == [
+    "No. 1, Mon 4 Jan, 14 days before: Unplugged Cable 3",
+    "No. 3, Mon 18 Jan, that morning: Switched off BERTHA",
+  ]
+}
+
+test "a ticket says that a borrowed cable has failed too" {
+  tab = resume([:trace(:payslips), unplug(:payslips), :visit(:maureen), unplug(:menu)])
+  tab.click("Wait for mail")
+  expect tab.is_visible("Maureen, Wages · Thu 28 Jan")
+  expect tab.texts(css(".letter .body"))[0].ends_with(" And Bea's has gone the same way.")
+}

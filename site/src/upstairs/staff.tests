@@ -99,3 +99,15 @@ test "the circle draws a favour until it's handed back, and then a friendship" {
   expect tab.attribute(css(".circle .friendship"), "data-between") == pair
   expect tab.count(css(".circle .favour")) == 0
 }
+
+test "two friendships of one person's share a line" {
+  tab = resume([unplug(:ovens), unplug(:menu), :wait, :visit(:bea)])
+  open_app(tab, "Staff")
+  tab.press_in("Bea", "enter")
+  expect tab.texts(css(".way")) == [
+    "Workaround: Stan sees to it for Bea, by a pocket watch. Stan's busy month is November.",
+    "Workaround: Bea shares Noor's printer.",
+  ]
+  expect tab.texts(css(".friendships li"))
+    == ["Bea gives Stan and Noor the corner piece of the crumble."]
+}
