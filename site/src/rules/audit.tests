@@ -3,13 +3,14 @@ import ../world/cables { Cable }
 import ../world/jobs { Job }
 import ../world/machines { Machine }
 import ../world/people { Person }
-import ./farewell { noticed_in_time, quota_result, regard }
+import ./farewell { noticed_in_time, regard }
 import ./foresight { Foresight, foresee }
 import ./game { Game }
 import ./knowledge
 import ./logbook { Part }
 import ./plain_year { PlainYear, is_due }
 import ./promises { promise_stands }
+import ./quota { quota_result }
 import ./random_years { random_year }
 import ./refusals { Refusal }
 import ./workarounds { knows_person }

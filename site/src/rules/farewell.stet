@@ -1,7 +1,6 @@
 // How each person feels about the technician when the farewell card goes round.
 import ../world/calendar { Day, month_of }
 import ../world/jobs { Job, jobs_of }
-import ../world/machines { Machine, quota }
 import ../world/people { Person }
 import ./game { Game }
 import ./history { could_run_on, was_open_on }
@@ -234,17 +233,4 @@ pub fn noticed_in_time(game: Game) -> List<Person> {
   claim never panics
 
   Person.all.filter(person => regard(game, person).was_noticed_in_time())
-}
-
-// The quota is met on paper if it takes the machine under the dust sheet to make up the number.
-pub type Quota = met | met_on_paper | missed
-
-pub fn quota_result(game: Game) -> Quota {
-  spec off = Machine.all.count(machine => not wiring.is_on(game.log, machine))
-  claim (result == :met) == (off >= 8)
-  claim (result == :met_on_paper)
-    == (off == 7 and wiring.spared(game.log) is some(machine) and wiring.is_on(game.log, machine))
-
-  if wiring.count_off(game.log) >= quota { return :met }
-  if wiring.count_retired(game.log) >= quota { :met_on_paper } else { :missed }
 }

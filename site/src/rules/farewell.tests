@@ -1,10 +1,9 @@
-import ../world/cables { link_of }
-import ../world/machines { Kind }
 import ./logbook { Move }
 import ./playing {
   back_on, careful_plan, finished, lapse, off, outright_win, plug_in, unplug, until, weeks,
 }
 import ./promises { promise_stands }
+import ./quota { quota_result }
 
 test "doing nothing harms nobody and notices nobody" {
   game = finished([])
@@ -81,24 +80,6 @@ test "with warnings, eight can really go and everyone still be noticed" {
   game = finished(outright_win())
   expect quota_result(game) == :met and noticed_in_time(game).size == 12
   expect game.troubles.is_empty()
-}
-
-fn has_sockets_for_every_job(kept: [Machine]) -> Bool {
-  Kind.all.all(kind => {
-    plugs = Job.all.count(job => job.cable.kind() == kind)
-      + kept.count(machine => link_of(machine)?.kind() == kind)
-    plugs <= kept.filter(machine => machine.kind == kind).sum(machine => machine.sockets)
-  })
-}
-
-test "it takes nine machines to keep every job on its own cable, which is one too many" {
-  var fewest = 16
-  for choice in 0..1 << 16 {
-    kept = Machine.all.filter(machine => ((choice >> Int(machine)) & 1) == 1)
-    if kept.size < fewest and has_sockets_for_every_job(kept) { fewest = kept.size }
-  }
-
-  expect fewest == 9 and quota == 8
 }
 
 // Colin has no way to sound the hooter until he's friends with Wilf, who knows Kit.

@@ -5,10 +5,11 @@ import ../world/calendar { Day }
 import ../world/jobs { Job }
 import ../world/machines { Machine }
 import ../world/people { Person, are_acquainted, knows_machine }
-import ./farewell { Quota, Regard }
+import ./farewell { Regard }
 import ./foresight { Foresight }
 import ./logbook { Entry, Move, Part }
 import ./plain_basement { PlainBasement, busy_months, month_and_date }
+import ./quota { Quota }
 import ./symptoms { Symptom }
 import ./troubles { Ending, Outcome, Trouble }
 import ./workarounds { Way, Workaround }

@@ -1,6 +1,7 @@
 // What people write in the farewell card.
-import ../rules/farewell { Quota, Regard }
+import ../rules/farewell { Regard }
 import ../rules/game { Game }
+import ../rules/quota { Quota }
 import ../world/calendar { month_of, short_date }
 import ../world/jobs { Job }
 import ../world/people { Person }

@@ -1,6 +1,7 @@
 // The farewell card, which ends the game.
 import widgets/dialog
 import ../rules/farewell
+import ../rules/quota { quota_result }
 import ../rules/wiring
 import ../rules/workarounds { friendships }
 import ../session
@@ -18,7 +19,7 @@ pub view FarewellCard(on.close) {
       <ul class="signatures">
         for person in Person.all { <Signature person={person}/> }
         <li class="director">
-          <p>{directors_words(farewell.quota_result(session.year))}</p><b>"Mr Strake"</b>
+          <p>{directors_words(quota_result(session.year))}</p><b>"Mr Strake"</b>
         </li>
       </ul>
     </div>
