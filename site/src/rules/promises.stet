@@ -4,9 +4,7 @@ import ../world/jobs { Job }
 import ../world/people { Person }
 import ./game { Game }
 import ./history { could_run_on, had_tea_on }
-import ./symptoms { can_run }
-import ./troubles { Ending }
-import ./workarounds { way_for }
+import ./past { coped_on, was_working_on }
 
 // There was a tea that day, and the job had been traced or had failed before it.
 spec fn came_up_on(game: Game, job: Job, day: Day) -> Bool {
@@ -29,14 +27,8 @@ pub spec fn is_still_owed(game: Game, job: Job) -> Bool {
   }
 }
 
-fn was_working_on(game: Game, job: Job, day: Day) -> Bool {
-  claim result == could_run_on(game.log, game.workarounds, job, day)
-
-  way = way_for(game.workarounds.filter(made => made.day <= day), job)
-  can_run(game.log.filter(entry => entry.day <= day), job, way, day)
-}
-
 // A tea ends in a promise for each job that's known to be broken, and for which it finds no way.
+// That holds even if the job ran later that day, because its person coped alone.
 pub fn was_promised_on(game: Game, job: Job, day: Day) -> Bool {
   claim result
     == (came_up_on(game, job, day)
@@ -49,12 +41,6 @@ pub fn was_promised_on(game: Game, job: Job, day: Day) -> Bool {
   had_tea
     and (was_traced or had_failed)
     and (not was_working_on(game, job, day) or coped_on(game, job, day))
-}
-
-// Someone who had no way at tea may hear of one from a new friend, and cope alone that same day.
-pub fn coped_on(game: Game, job: Job, day: Day) -> Bool {
-  alone = Ending { day, outcome: :coped }
-  game.troubles.any(trouble => trouble.symptom.job == job and trouble.ending == alone)
 }
 
 // A promise stands until a day passes on which its job can run.

@@ -1,8 +1,7 @@
 // Everything that reaches the help desk.
 import ../rules/game { Game }
+import ../rules/past { count_retired_on, job_held_on }
 import ../rules/troubles { Trouble }
-import ../rules/wiring
-import ../rules/workarounds { taken_by }
 import ../world/calendar { Day }
 import ../world/people { Person }
 import ./complaints { complaint_about }
@@ -74,7 +73,7 @@ fn ticket(at: Size, trouble: Trouble) -> Message? {
 fn warning(game: Game, duty: Duty) -> Message? {
   day = duty.warning_day()
   if day >= game.today { return none }
-  job = try taken_by(game.workarounds.filter(made => made.day <= day), :by_hand(duty.helper))
+  job = try job_held_on(game, duty.helper, day)
   Message {
     id: "busy-{duty.helper.name}",
     day,
@@ -98,7 +97,7 @@ fn first_memo() -> Message {
 }
 
 fn progress_memo(game: Game, day: Day, target: Int) -> Message {
-  retired = wiring.count_retired(game.log.filter(entry => entry.day <= day))
+  retired = count_retired_on(game, day)
   verdict = if retired >= target {
     "That is satisfactory. Do not let it go to your head."
   } else {

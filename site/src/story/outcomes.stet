@@ -2,6 +2,7 @@
 import ../rules/farewell { awaits_amends }
 import ../rules/game { Game }
 import ../rules/logbook { Move }
+import ../rules/past { way_found_on }
 import ../rules/troubles { Trouble }
 import ../rules/workarounds { Way, friendships }
 import ../world/calendar { month_of, short_date }
@@ -102,9 +103,8 @@ fn ending_in_words(game: Game, trouble: Trouble) -> Text {
     :coped => "{job.person.title} gave up on you, and found another way on {date}."
   }
 
-  way = game.workarounds.first_where(
-    made => made.job == job and made.day == ending.day and made.way is not none
-  )?.way else panic("a trouble that's helped or coped with ends with a workaround")
+  way = way_found_on(game, job, ending.day)
+    else panic("a trouble that's helped or coped with ends with a workaround")
   var report = "{opening} {way_in_words(job.person, way)}"
   if suggests_tea(game, trouble) { report.add(" A cup of tea might make amends.") }
 

@@ -1,6 +1,7 @@
 // What people write in the farewell card.
 import ../rules/farewell { Regard }
 import ../rules/game { Game }
+import ../rules/past { went_up_about_late_job }
 import ../rules/quota { Quota }
 import ../world/calendar { month_of, short_date }
 import ../world/jobs { Job }
@@ -12,24 +13,13 @@ pub fn signature(game: Game, person: Person) -> Text? {
     :fond => fond_words(person)
     :thankful(job) =>
       "We never did meet, but I'm told it was you who rescued {job.title}. Thank you."
-    :forgiving(job) =>
-      "{forgiving_words(person, came_up_about(game, job))} We'll say no more about {job.title}."
+    :forgiving(job) => "{forgiving_words(person, went_up_about_late_job(game, job))} We'll say no more about {job.title}."
     :weary(job, _) => "I had to do without {job.title} more than once. It does wear you down."
     :polite => polite_words(person)
     :unaware(job) => "All the best! I'll think of you in {month_of(job.next_due()).title}, when it's time for {job.title}."
     :disappointed(job) => "You did say you'd see to {job.title}. I'll ask the next one."
     :hurt(_) => none
   }
-}
-
-// The technician went up to the job's person after it failed, in a trouble that was left too long.
-fn came_up_about(game: Game, job: Job) -> Bool {
-  game.troubles.any(trouble => {
-    since = game.log[trouble.symptom.log_size..]
-    trouble.symptom.job == job
-      and trouble.was_left_too_long(game.today)
-      and since.any(entry => entry.move == :visit(job.person) or entry.move == :trace(job.cable))
-  })
 }
 
 pub fn postscript(held: Job) -> Text {
@@ -70,7 +60,7 @@ table fond_words(person: Person) -> Str {
   :bea     => "You're still thin. There's a tin in your bag, and I want it back, so you'll have to visit."
 }
 
-table forgiving_words(person: Person, came_up: Bool) -> Str {
+table forgiving_words(person: Person, went_up: Bool) -> Str {
   :maureen or :bea         | _     => "I did call you some names, love."
   :finch or :edith         | _     => "You were late, but you did not pretend otherwise."
   :joyce or :ines or :noor | _     => "I was cross for a while, and it didn't last."

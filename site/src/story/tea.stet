@@ -1,8 +1,9 @@
 // What's said over tea.
 import ../rules/game { Game }
 import ../rules/knowledge { has_heard }
-import ../rules/promises { coped_on, was_promised_on }
-import ../rules/workarounds { Way, Workaround, out_of_reach, taken_by }
+import ../rules/past { was_handed_back_on, way_found_at_tea, workarounds_after_tea }
+import ../rules/promises { was_promised_on }
+import ../rules/workarounds { Way, out_of_reach, taken_by }
 import ../world/calendar { Day, month_of }
 import ../world/jobs { Job, jobs_of }
 import ../world/people { Person }
@@ -43,9 +44,9 @@ pub fn news(before: Game, after: Game, person: Person) -> List<Text> {
     )
     if owns_up { lines.push("“{confession(job)}”") }
 
-    if found_together(after, job, before.today) is some(way) {
+    if way_found_at_tea(after, job, before.today) is some(way) {
       lines.push("You find another way for {job.title}. {way_in_words(person, way)}")
-    } else if before.way_for(job) is some(way) and was_handed_back(after, job, before.today) {
+    } else if before.way_for(job) is some(way) and was_handed_back_on(after, job, before.today) {
       lines.push(
         "{person.title} no longer needs another way for {job.title}, and {handing_back(way)}."
       )
@@ -64,15 +65,6 @@ pub fn news(before: Game, after: Game, person: Person) -> List<Text> {
   lines
 }
 
-fn found_together(game: Game, job: Job, day: Day) -> Way? {
-  if coped_on(game, job, day) { return none }
-  game.workarounds.first_where(made => made.job == job and made.day == day)?.way
-}
-
-fn was_handed_back(game: Game, job: Job, day: Day) -> Bool {
-  game.workarounds.has(Workaround { day, job, way: none })
-}
-
 fn handing_back(way: Way) -> Text {
   match way {
     :lead(machine) => "takes up the lead to {machine.title}"
@@ -82,12 +74,7 @@ fn handing_back(way: Way) -> Text {
 }
 
 fn promise_in_words(game: Game, job: Job, day: Day) -> Text {
-  // These are the workarounds as the tea left them, before anyone had a turn at the day's work.
-  made = game.workarounds.filter(
-    it => it.day < day
-      or (it.day == day and it.job.person == job.person and not coped_on(game, it.job, day))
-  )
-
+  made = workarounds_after_tea(game, day)
   var text = "{job.person.title} knows no other way to manage {job.title}."
   for way in out_of_reach(game.log, made, job, day) {
     text.add(" {obstacle(way, taken_by(made, way), job, day)}.")
