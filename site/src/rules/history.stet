@@ -1,5 +1,5 @@
-// What has to be true of a year's history. The claims on Game are written in these terms, and none
-// of this is ever run.
+// The terms in which claims speak of a given day of the past, by the dated lists that a Game keeps.
+// Those for a Game as it stands are in game/terms.stet. None of this is ever run.
 import ../world/calendar { Day, weeks_in_year }
 import ../world/jobs { Job }
 import ../world/people { Person }
@@ -88,26 +88,4 @@ pub spec fn is_earned(
 
 pub spec fn was_waited_for_on(troubles: [Trouble], job: Job, day: Day) -> Bool {
   any trouble in troubles { trouble.symptom.job == job and was_open_on(trouble, day) }
-}
-
-// A new workaround, or a hand-back, changes nothing for another job or an earlier day.
-pub proof fn changes_one_job(before: [Workaround], after: [Workaround], made: Workaround) {
-  require after == before + [made]
-  claim every job: Job {
-    way_for(after, job) == if job == made.job { made.way } else { way_for(before, job) }
-  }
-
-  claim every job: Job {
-    every day: Day {
-      if job != made.job or day < made.day { way_on(after, job, day) == way_on(before, job, day) }
-    }
-  }
-
-  claim every job: Job {
-    every day: Day {
-      was_worked_around_on(after, job, day)
-        == (was_worked_around_on(before, job, day)
-          or (job == made.job and day == made.day and made.way is not none))
-    }
-  }
 }
