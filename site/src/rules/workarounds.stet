@@ -202,10 +202,12 @@ pub fn out_of_reach(log: [Entry], workarounds: [Workaround], job: Job, day: Day)
 }
 
 // Nobody forgets a person or a machine.
-pub proof fn knowledge_only_grows(before: [Workaround], after: [Workaround], person: Person) {
+pub proof fn knowledge_only_grows(before: [Workaround], after: [Workaround]) {
   require every made in before { after.has(made) }
-  claim every way: Way {
-    if knows_of(before, person, way) { knows_of(after, person, way) }
+  claim every person: Person {
+    every way: Way {
+      if knows_of(before, person, way) { knows_of(after, person, way) }
+    }
   }
 }
 
@@ -227,7 +229,7 @@ pub proof fn choices_remain(
     choose(log, after, job, day) is not none
   }
 
-  knowledge_only_grows(before, after, job.person)
+  knowledge_only_grows(before, after)
   if choose(log, before, job, day) is some(way) {
     prove if is_none_taken { is_free(after, way) }
   }

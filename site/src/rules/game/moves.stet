@@ -48,11 +48,7 @@ pub fn Game.play(edit self, move: Move) -> Bool {
 
   // Nobody waits beyond the fortnight who knew, when the move began, of a way that's free and
   // works.
-  claim every job: Job {
-    if old @today <= min(@today - 1, last_day) and @is_overdue(job, min(@today - 1, last_day)) {
-      @has_no_way(job, old @workarounds, min(@today - 1, last_day))
-    }
-  }
+  claim @leaves_nobody_waiting_needlessly(old self)
 
   if @refusal(move) is not none { return false }
   if move != :wait {
@@ -75,26 +71,15 @@ pub fn Game.play(edit self, move: Move) -> Bool {
     }
 
     invariant every job: Job {
-      if old @today <= min(@today - 1, last_day) and @is_overdue(job, min(@today - 1, last_day)) {
-        @has_no_way(job, old @workarounds, min(@today - 1, last_day))
-      }
-    }
-
-    invariant every job: Job {
       if passed > 0 and move == :visit(job.person) and @has_own_chain(job) { @way_for(job) is none }
     }
 
+    invariant @leaves_nobody_waiting_needlessly(old self)
     invariant @today == old @today + passed
     invariant if old @has_missed_nothing() { @has_missed_nothing() }
 
-    prove every job: Job {
-      every way: Way {
-        if knows_of(old @workarounds, job.person, way) { knows_of(@workarounds, job.person, way) }
-      }
-    } by {
-      knowledge_only_grows(old @workarounds, @workarounds, job.person)
-    }
-
+    // pass_day speaks of the ways that were known that morning, which include those known at first.
+    proof knowledge_only_grows(old @workarounds, @workarounds)
     @pass_day(if passed == 0 and move is :visit(person) { person } else { none })
   }
 
@@ -120,58 +105,18 @@ fn Game.pass_day(edit self, host: Person?) {
     }
   }
 
+  claim @leaves_nobody_waiting_needlessly(old self)
+
   // Nobody works on the weekend that ends the last week.
-  claim if old @today > last_day {
-    host is not none or (@troubles, @workarounds) == old (@troubles, @workarounds)
-  } else {
-    every job: Job {
-      if @is_overdue(job, old @today) { @has_no_way(job, old @workarounds, old @today) }
-    }
+  claim if old @today > last_day and host is none {
+    (@troubles, @workarounds) == old (@troubles, @workarounds)
   }
 
   day = @today
   @today += 1
-  prove every job: Job {
-    if host == job.person and old @comes_up_at_tea(job) {
-      jobs_of(job.person).has(job) and knowledge.knows_far_end(self, job.cable)
-    }
-  }
+  if host is some(person) { @have_tea(person, day) }
 
-  prove every job: Job {
-    @could_work_around(job, day) == old @could_work_around(job, day)
-  }
-
-  if host is some(person) {
-    @hand_back(person, day)
-    prove every job: Job {
-      if job.person == person and old @comes_up_at_tea(job) {
-        knowledge.knows_far_end(self, job.cable)
-      }
-    }
-
-    @look_for_ways(person, day)
-    prove every job in jobs_of(person) {
-      if old @comes_up_at_tea(job) and old @could_work_around(job, day) {
-        @was_helped_with(job, day)
-      }
-    }
-
-    prove every job: Job { job.person != person or jobs_of(person).has(job) }
-  }
-
-  if day > last_day { return }
-  spec after_tea = self
-  for done, job in Job.all {
-    invariant every other: Job { Int(other) < done or @awaits_turn(other, day) }
-    invariant every other: Job { Int(other) >= done or @was_settled(other, day) }
-    invariant @keeps_the_past(old self, day)
-    invariant @is_no_worse_than(after_tea, day)
-    invariant every other: Job {
-      if Int(other) < done and @is_overdue(other, day) { @has_no_way(other, old @workarounds, day) }
-    }
-
-    @follow_up(job, day)
-    proof knowledge_only_grows(old @workarounds, @workarounds, job.person)
-    @attempt(job, day)
-  }
+  // do_work speaks of the ways that were known after tea, which include those known before it.
+  proof knowledge_only_grows(old @workarounds, @workarounds)
+  if day <= last_day { @do_work(day) }
 }

@@ -1,6 +1,33 @@
 // What a tea changes: workarounds are handed back, and new ones are found together.
 part of game
 
+fn Game.have_tea(edit self, person: Person, day: Day) {
+  proved require @is_during(day) and had_tea_on(@log, person, day)
+  proved require every job: Job { @awaits_turn(job, day) }
+  claim (@today, @log) == old (@today, @log) and every job: Job { @awaits_turn(job, day) }
+  claim @keeps_the_past(old self, day) and @is_no_worse_than(old self, day)
+  claim every job: Job {
+    if job.person == person and @has_own_chain(job) { @way_for(job) is none }
+  }
+
+  claim every job: Job {
+    if job.person == person and old @comes_up_at_tea(job) and old @could_work_around(job, day) {
+      was_worked_around_on(@workarounds, job, day)
+    }
+  }
+
+  @hand_back(person, day)
+
+  // This tea is in the log, so any silence of theirs has been heard, and its cable is known.
+  prove every job: Job {
+    if job.person == person and old @comes_up_at_tea(job) {
+      jobs_of(person).has(job) and knowledge.knows_far_end(self, job.cable)
+    }
+  }
+
+  @look_for_ways(person, day)
+}
+
 // Over tea, each job of theirs whose own chain is whole drops its workaround.
 fn Game.hand_back(edit self, person: Person, day: Day) {
   proved require @is_during(day) and had_tea_on(@log, person, day)

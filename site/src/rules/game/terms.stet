@@ -50,6 +50,20 @@ spec fn Game.is_overdue(self, job: Job, day: Int) -> Bool {
   }
 }
 
+// This is yesterday, or else 31 December once that has gone by.
+spec fn Game.latest_day_worked(self) -> Day { min(@today - 1, last_day) }
+
+// If any day has been worked since `before`, then whoever is still overdue knew at that time of no
+// way that's now free and works.
+spec fn Game.leaves_nobody_waiting_needlessly(self, before: Game) -> Bool {
+  day = @latest_day_worked()
+  every job: Job {
+    if before.today <= day and @is_overdue(job, day) { @has_no_way(job, before.workarounds, day) }
+  }
+}
+
+// The terms from here on are about a game that's partway through a day.
+
 // The day's work has begun, and no move has been made since.
 spec fn Game.is_during(self, day: Day) -> Bool {
   day == @today - 1 and day < 7 * weeks_in_year and every entry in @log { entry.day <= day }

@@ -1,6 +1,31 @@
 // The day's work, in which jobs run or fail, and troubles begin and end.
 part of game
 
+// The jobs take their turns in the order of their table.
+fn Game.do_work(edit self, day: Day) {
+  proved require @is_during(day) and every job: Job { @awaits_turn(job, day) }
+  claim (@today, @log) == old (@today, @log) and every job: Job { @was_settled(job, day) }
+  claim @keeps_the_past(old self, day) and @is_no_worse_than(old self, day)
+  claim every job: Job {
+    if @is_overdue(job, day) { @has_no_way(job, old @workarounds, day) }
+  }
+
+  for done, job in Job.all {
+    invariant every other: Job { Int(other) < done or @awaits_turn(other, day) }
+    invariant every other: Job { Int(other) >= done or @was_settled(other, day) }
+    invariant @keeps_the_past(old self, day) and @is_no_worse_than(old self, day)
+    invariant every other: Job {
+      if Int(other) < done and @is_overdue(other, day) { @has_no_way(other, old @workarounds, day) }
+    }
+
+    @follow_up(job, day)
+
+    // If they know of no way now, they knew of none before the others had their turns.
+    proof knowledge_only_grows(old @workarounds, @workarounds)
+    @attempt(job, day)
+  }
+}
+
 // Someone who is waiting tries again each day, and looks for another way once their patience ends.
 fn Game.follow_up(edit self, job: Job, day: Day) {
   proved require @is_during(day) and @awaits_turn(job, day)
