@@ -70,7 +70,7 @@ test "a traced cable keeps the scene that has you in it" {
   expect visited.map(cable => cable.number()) == [4, 9, 13, 15, 20, 21, 22]
 }
 
-test "Maureen only lifts her feet if you trace her cable, even when it's dead" {
+test "Maureen only lifts her feet if you trace her cable, even when it's cut" {
   tab = resume([unplug(:payslips)])
   tab.press_in("Cable 4", "enter")
   tab.click("Trace upstairs (2 weeks)")
