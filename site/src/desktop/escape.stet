@@ -2,18 +2,22 @@
 import ../basement/selection
 import ./apps
 
+// This selects a tooltip that's showing while no menu or dialog is open. If one is open, Escape is
+// for closing it, and has to leave the part chosen.
 const lone_tooltip = "body:not(:has(dialog[open], [role=menu])) [role=tooltip]"
 
-var has_tooltip = false
+var has_lone_tooltip = false
 
-// An open menu or dialog keeps Escape to itself, but not the repeats of a key that's held down.
+// The desktop calls this for each Escape that reaches it. A press that closes a menu or a dialog
+// doesn't. But if the key is held down, its repeats do, so they're ignored.
 pub fn hear(press: KeyEvent) {
   if apps.is_basement_showing and not press.repeat { selection.choose(none) }
 }
 
-// A tooltip keeps Escape from the page too, so while there's one we listen at the window.
+// A press that hides a tooltip doesn't reach the desktop either, though it should put the part
+// down. So while a lone tooltip shows, this listens at the window, which hears every press.
 task hear_past_tooltip {
-  run while @has_tooltip and apps.is_basement_showing
+  run while @has_lone_tooltip and apps.is_basement_showing
 
   await Window.wait_for_key("Escape")
   selection.choose(none)
@@ -22,6 +26,6 @@ task hear_past_tooltip {
 task follow_tooltip {
   loop {
     await Window.wait_for_match(lone_tooltip)
-    @has_tooltip = not Window.find(lone_tooltip, "").is_empty()
+    @has_lone_tooltip = not Window.find(lone_tooltip, "").is_empty()
   }
 }

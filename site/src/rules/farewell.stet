@@ -85,7 +85,7 @@ fn still_hurts(game: Game, trouble: Trouble) -> Bool {
 fn is_left_broken(game: Game, job: Job) -> Bool {
   claim result == not is_left_working(game, job)
 
-  not game.can_run(job) or not game.can_run_on(job, job.next_due())
+  not game.can_run(job) or not game.can_run_as_things_stand(job, job.next_due())
 }
 
 fn count_failures(game: Game, job: Job) -> Size {

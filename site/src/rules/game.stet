@@ -90,10 +90,14 @@ pub fn Game.way_for(self, job: Job) -> Way? { way_for(@workarounds, job) }
 // Returns the job that this person is doing by hand, even if they're too busy for it just now.
 pub fn Game.job_held_by(self, helper: Person) -> Job? { taken_by(@workarounds, :by_hand(helper)) }
 
-pub fn Game.can_run(self, job: Job) -> Bool { @can_run_on(job, @today) }
+pub fn Game.can_run(self, job: Job) -> Bool { @can_run_as_things_stand(job, @today) }
 
-// Once a day's work has begun, `today` is already the next, which may be in another month.
-pub fn Game.can_run_on(self, job: Job, day: Day) -> Bool { can_run(@log, job, @way_for(job), day) }
+// Asks about another date with today's basement and workarounds, so the date only decides which
+// helper is busy. The card asks this of a day next year. Tea and the day's work ask it of their own
+// day, since `today` has moved on by then. For the basement of an earlier day, see past.stet.
+pub fn Game.can_run_as_things_stand(self, job: Job, day: Day) -> Bool {
+  can_run(@log, job, @way_for(job), day)
+}
 
 fn Game.has_own_chain(self, job: Job) -> Bool { not wiring.is_broken(@log, :cable(job.cable)) }
 

@@ -227,13 +227,13 @@ pub fn PlainYear.ideas_for(self, job: Job) -> List<(Way, Person?)> {
 // Returns false if none of their ideas is free and works.
 fn PlainYear.invent(edit self, job: Job) -> Bool {
   (person, ideas) = (job.person, @ideas_for(job))
-  (way, helper) = ideas.first_where(
+  (way, colleague) = ideas.first_where(
     idea => not @taken.has(idea.0) and @basement.works(idea.0, @today)
   ) else return false
   @drop_habit(job)
   @habits[job] = way
   @workarounds.push(Workaround { day: @today, job, way })
-  if helper is some(friend) {
+  if colleague is some(friend) {
     @taken.add(way)
     @introduce(person, friend)
     @introduce(friend, person)

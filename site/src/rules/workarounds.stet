@@ -13,7 +13,8 @@ pub type Way = lead(Machine) | borrow(Job) | by_hand(Person)
 // From this day the job is done in this way. If that's none, its workaround was handed back.
 pub data Workaround { day: Day, job: Job, way: Way? }
 
-pub fn Way.helper(self) -> Person? {
+// Returns who does the favour, as a lender or as a helper. A helper is one who works by hand.
+pub fn Way.colleague(self) -> Person? {
   match self {
     :lead(_) => none
     :borrow(job) => job.person
@@ -61,21 +62,21 @@ pub fn taken_by(workarounds: [Workaround], way: Way) -> Job? {
 
 pub fn is_free(workarounds: [Workaround], way: Way) -> Bool { taken_by(workarounds, way) is none }
 
-// Two people are friends for good once either has helped the other.
+// Two people are friends for good once either has done the other a favour.
 pub fn are_friends(workarounds: [Workaround], a: Person, b: Person) -> Bool {
   workarounds.any(workaround => {
-    (helped, helper) = (workaround.job.person, workaround.way?.helper())
-    (helped == a and helper == b) or (helped == b and helper == a)
+    (person, colleague) = (workaround.job.person, workaround.way?.colleague())
+    (person == a and colleague == b) or (person == b and colleague == a)
   })
 }
 
-// Lists each pair of friends once, as the one who first needed help and the one who gave it.
+// Lists each pair of friends once, as the one who first needed a favour and the one who did it.
 pub fn friendships(workarounds: [Workaround]) -> List<(Person, Person)> {
   var pairs = List<(Person, Person)>()
   for at, made in workarounds {
-    helper = made.way?.helper() else continue
-    if not are_friends(workarounds[..at], made.job.person, helper) {
-      pairs.push((made.job.person, helper))
+    colleague = made.way?.colleague() else continue
+    if not are_friends(workarounds[..at], made.job.person, colleague) {
+      pairs.push((made.job.person, colleague))
     }
   }
 
@@ -153,11 +154,11 @@ pub fn choose(log: [Entry], workarounds: [Workaround], job: Job, day: Day) -> Wa
   claim if result is some(way) { suits(way, job) and is_free(workarounds, way) }
 
   // Nobody turns to themselves, or to a stranger whom no friend could have introduced.
-  claim if result?.helper() is some(helper) {
-    helper != job.person
-      and (are_acquainted(job.person, helper) or any friend in Person.all {
+  claim if result?.colleague() is some(colleague) {
+    colleague != job.person
+      and (are_acquainted(job.person, colleague) or any friend in Person.all {
         are_friends(workarounds, job.person, friend)
-          and (friend == helper or are_acquainted(friend, helper))
+          and (friend == colleague or are_acquainted(friend, colleague))
       })
   }
 

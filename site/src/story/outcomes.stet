@@ -56,12 +56,12 @@ fn arrangement(person: Person, way: Way) -> Text {
 }
 
 pub fn friendships_in_words(game: Game) -> List<Text> {
-  var helpers = Map<Person, List<Text>>()
-  for (person, helper) in friendships(game.workarounds) {
-    helpers.get_or_insert(person, []).push(helper.title)
+  var friends = Map<Person, List<Text>>()
+  for (person, friend) in friendships(game.workarounds) {
+    friends.get_or_insert(person, []).push(friend.title)
   }
 
-  helpers.map((person, names) => thanks_in_words(person, names.join(" and ")))
+  friends.map((person, names) => thanks_in_words(person, names.join(" and ")))
 }
 
 fn thanks_in_words(person: Person, name: Str) -> Text {

@@ -53,7 +53,7 @@ view Tie(from: Person, to: Person) {
   curve = "M {place_of(from)} Q 0 0 {place_of(to)}"
   was_told = has_visited(session.year, from) or has_visited(session.year, to)
 
-  if is_helping(from, to) or is_helping(to, from) {
+  if is_doing_a_favour(from, to) or is_doing_a_favour(to, from) {
     <path class="favour" data-between="{from.name} {to.name}" d={curve}/>
   } else if are_friends(session.year.workarounds, from, to) {
     <path class="friendship" data-between="{from.name} {to.name}" d={curve}/>
@@ -62,6 +62,6 @@ view Tie(from: Person, to: Person) {
   }
 }
 
-fn is_helping(helper: Person, person: Person) -> Bool {
-  jobs_of(person).any(job => session.year.way_for(job)?.helper() == helper)
+fn is_doing_a_favour(colleague: Person, person: Person) -> Bool {
+  jobs_of(person).any(job => session.year.way_for(job)?.colleague() == colleague)
 }

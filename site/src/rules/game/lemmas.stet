@@ -5,7 +5,7 @@ part of game
 proof fn day_is_current(game: Game, day: Day) {
   require game.is_during(day)
   claim every job: Job {
-    could_run_on(game.log, game.workarounds, job, day) == game.can_run_on(job, day)
+    could_run_on(game.log, game.workarounds, job, day) == game.can_run_as_things_stand(job, day)
   }
 
   claim every job: Job { way_on(game.workarounds, job, day) == game.way_for(job) }
@@ -42,7 +42,7 @@ proof fn endings_stay_earned(game: Game, after: [Workaround], made: Workaround) 
   require if made.way is none {
     game.has_own_chain(made.job)
   } else {
-    not game.can_run_on(made.job, made.day)
+    not game.can_run_as_things_stand(made.job, made.day)
   }
 
   claim every trouble in game.troubles {

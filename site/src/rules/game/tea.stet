@@ -125,7 +125,9 @@ fn Game.look_for_ways(edit self, person: Person, day: Day) {
     }
 
     invariant every job in unsolved { job.person == person }
-    invariant every job in jobs_of(person) { unsolved.has(job) or @can_run_on(job, day) }
+    invariant every job in jobs_of(person) {
+      unsolved.has(job) or @can_run_as_things_stand(job, day)
+    }
 
     @talk_over(unsolved.remove(at), day)
   }
@@ -133,7 +135,7 @@ fn Game.look_for_ways(edit self, person: Person, day: Day) {
 
 fn Game.can_help_with(self, job: Job, day: Day) -> Bool {
   knowledge.knows_far_end(self, job.cable)
-    and not @can_run_on(job, day)
+    and not @can_run_as_things_stand(job, day)
     and choose(@log, @workarounds, job, day) is not none
 }
 
@@ -151,7 +153,8 @@ fn Game.talk_over(edit self, job: Job, day: Day) {
   claim @was_helped_with(job, day)
   claim @is_no_worse_than(old self, day)
   claim every other: Job {
-    @can_run_on(other, day) == (other == job or old @can_run_on(other, day))
+    @can_run_as_things_stand(other, day)
+      == (other == job or old @can_run_as_things_stand(other, day))
   }
 
   claim every made in @workarounds { (old @workarounds).has(made) or made.job == job }

@@ -23,7 +23,7 @@ pub spec fn Game.has_missed_nothing(self) -> Bool {
 
 // The job is broken, and its person knows of a way that's free and would work.
 spec fn Game.could_work_around(self, job: Job, day: Day) -> Bool {
-  not @can_run_on(job, day) and choose(@log, @workarounds, job, day) is not none
+  not @can_run_as_things_stand(job, day) and choose(@log, @workarounds, job, day) is not none
 }
 
 // Every way that they knew of by the time of `earlier`, and that works that day, is taken.

@@ -29,7 +29,7 @@ fn Game.do_work(edit self, day: Day) {
 // Someone who is waiting tries again each day, and looks for another way once their patience ends.
 fn Game.follow_up(edit self, job: Job, day: Day) {
   proved require @is_during(day) and @awaits_turn(job, day)
-  claim @open_trouble(job) is none or not @can_run_on(job, day)
+  claim @open_trouble(job) is none or not @can_run_as_things_stand(job, day)
   claim @is_no_worse_than(old self, day)
   claim if @open_trouble(job) is some(at) and day >= @troubles[at].symptom.day + 14 {
     not @could_work_around(job, day)
@@ -42,7 +42,7 @@ fn Game.follow_up(edit self, job: Job, day: Day) {
   }
 
   at = @open_trouble(job) else return
-  if @can_run_on(job, day) {
+  if @can_run_as_things_stand(job, day) {
     @end_trouble(at, day, @recovery(job))
   } else if day >= @troubles[at].deadline() and @work_around(job, day) {
     @end_trouble(at, day, :coped)
@@ -61,13 +61,14 @@ fn Game.recovery(self, job: Job) -> Outcome {
 // Runs the job if it's needed. Someone who is already waiting doesn't complain a second time.
 fn Game.attempt(edit self, job: Job, day: Day) {
   proved require @is_during(day)
-  proved require @open_trouble(job) is none or not @can_run_on(job, day)
+  proved require @open_trouble(job) is none or not @can_run_as_things_stand(job, day)
   claim @was_settled(job, day) and @workarounds == old @workarounds
   claim @is_no_worse_than(old self, day)
   claim @unsettles_only(old self, job, day)
 
-  spec is_news =
-    job.is_needed_on(day) and not old @can_run_on(job, day) and old @open_trouble(job) is none
+  spec is_news = job.is_needed_on(day)
+    and not old @can_run_as_things_stand(job, day)
+    and old @open_trouble(job) is none
   claim @troubles.size == old @troubles.size + if is_news { 1 } else { 0 }
   claim if is_news {
     @troubles.last() is some(new)
@@ -85,7 +86,9 @@ fn Game.attempt(edit self, job: Job, day: Day) {
 
 // Returns false if the job's person knows of no way that's free and would work.
 fn Game.work_around(edit self, job: Job, day: Day) -> Bool {
-  proved require @is_during(day) and not @has_failed_on(job, day) and not @can_run_on(job, day)
+  proved require @is_during(day)
+    and not @has_failed_on(job, day)
+    and not @can_run_as_things_stand(job, day)
   proved require had_occasion(job, day, @log, @troubles)
   claim identical(self, Game { ..old self, workarounds: @workarounds })
   claim @unsettles_only(old self, job, day) and @is_no_worse_than(old self, day)
