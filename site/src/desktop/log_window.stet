@@ -5,7 +5,7 @@ import ../rules/game { Game }
 import ../rules/knowledge { heard_troubles }
 import ../rules/symptoms { Symptom }
 import ../session
-import ../story/outcomes { move_in_words }
+import ../story/deeds { move_in_words }
 import ../world/calendar { short_date }
 
 pub data Line { number: Int, date: Text, entry: Text, symptoms: Text }

@@ -1,3 +1,4 @@
+import ../rules/logbook { Move }
 import ../rules/playing { back_on, finished, off, played, stan_helps_bea, unplug, until, weeks }
 
 fn first_outcome(moves: [Move]) -> Text {

@@ -7,7 +7,7 @@ import ../rules/workarounds { Way, out_of_reach, taken_by }
 import ../world/calendar { Day, month_of }
 import ../world/jobs { Job, jobs_of }
 import ../world/people { Person }
-import ./outcomes { equipment, way_in_words }
+import ./ways { equipment, handing_back, way_in_words }
 
 pub table small_talk(person: Person) -> Str {
   :maureen => "Twenty-six years, and never a brown envelope late. People have standing orders, you see. And once a year I write to the Queen, in a manner of speaking."
@@ -63,14 +63,6 @@ pub fn news(before: Game, after: Game, person: Person) -> List<Text> {
   }
 
   lines
-}
-
-fn handing_back(way: Way) -> Text {
-  match way {
-    :lead(machine) => "takes up the lead to {machine.title}"
-    :borrow(job) => "hands back {job.person.title}'s {equipment(job.cable.kind())}"
-    :by_hand(helper) => "hands the favour back to {helper.title}"
-  }
 }
 
 fn promise_in_words(game: Game, job: Job, day: Day) -> Text {

@@ -4,8 +4,9 @@ import ../desktop/move_button { MoveButton }
 import ../rules/knowledge
 import ../rules/workarounds { knows_person }
 import ../session
-import ../story/outcomes
+import ../story/friends { friendships_in_words }
 import ../story/rota { Duty, duty_of }
+import ../story/ways { way_in_words }
 import ../world/calendar { short_date }
 import ../world/jobs { Job, jobs_of }
 import ../world/machines { Machine }
@@ -81,7 +82,7 @@ view JobNotes(job: Job) {
       }
     </p>
     if session.year.way_for(job) is some(way) {
-      <p class="way"><b>"Workaround: "</b>{outcomes.way_in_words(job.person, way)}</p>
+      <p class="way"><b>"Workaround: "</b>{way_in_words(job.person, way)}</p>
     }
     for i, trouble in @troubles key i {
       <small>
@@ -93,7 +94,7 @@ view JobNotes(job: Job) {
 }
 
 view Friendships() {
-  live lines = outcomes.friendships_in_words(session.year)
+  live lines = friendships_in_words(session.year)
 
   if not @lines.is_empty() {
     <ul class="friendships" aria-label="New friendships">

@@ -3,7 +3,8 @@ import ../basement/parts { Chain }
 import ../rules/symptoms { Symptom }
 import ../rules/troubles { Trouble }
 import ../session
-import ../story/outcomes { move_in_words, outcome_in_words }
+import ../story/deeds { move_in_words }
+import ../story/outcomes { outcome_in_words }
 import ../world/calendar { short_date }
 
 pub view TroubleReport(trouble: Trouble) {
