@@ -102,7 +102,7 @@ test "a machine lists who is known to be on it, and where its link goes now" {
 }
 
 test "a cable is chosen by its number, and its light stops at a loose plug" {
-  tab = resume([:disconnect(:cable(:bertha_link))])
+  tab = resume([unplug(:bertha_link)])
   tab.click(css(`[aria-label="Cable 4"] .cable-badge`))
   expect tab.texts(css(".inspector h3")) == ["Cable 4"]
   expect tab.texts(css(".choosable:not(.dimmed) text")) == ["4", "BERTHA"]

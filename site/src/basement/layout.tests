@@ -1,5 +1,5 @@
 import ../rules/logbook { Move }
-import ../rules/playing { played }
+import ../rules/playing { played, unplug }
 
 fn plug_after(moves: [Move], cable: Cable) -> Point {
   draw_cables(played(moves).log)[Int(cable)].plug
@@ -14,7 +14,7 @@ test "no two plugs share a socket" {
 }
 
 test "a plug stays put when its neighbor is pulled, and a newcomer takes the empty socket" {
-  moves: List<Move> = [:disconnect(:cable(:labels)), :reroute(:letters, :dot)]
+  moves: List<Move> = [unplug(:labels), :reroute(:letters, :dot)]
   expect plug_after(moves, :menu) == plug_after([], :menu)
   expect plug_after(moves, :letters) == plug_after([], :labels)
   expect plug_after(moves, :labels).y < plug_after([], :labels).y

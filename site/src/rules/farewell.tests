@@ -1,6 +1,7 @@
 import ./logbook { Move }
 import ./playing {
-  back_on, careful_plan, finished, lapse, off, outright_win, plug_in, unplug, until, weeks,
+  back_on, careful_plan, colin_needs_two_friends, finished, lapse, off, outright_win, plug_in,
+  unplug, until, weeks,
 }
 import ./promises { promise_stands }
 import ./quota { quota_result }
@@ -12,8 +13,8 @@ test "doing nothing harms nobody and notices nobody" {
 }
 
 test "the ledger can end in each way" {
-  cut: List<Move> = [:disconnect(:cable(:ledger))]
-  mend: List<Move> = [:reconnect(:cable(:ledger))]
+  cut: List<Move> = [unplug(:ledger)]
+  mend: List<Move> = [plug_in(:ledger)]
   tea: List<Move> = [:visit(:finch)]
   expect regard(finished(cut + weeks(2) + mend), :finch) == :thankful(:ledger)
   expect regard(finished(cut + weeks(2) + tea), :finch) == :fond
@@ -82,22 +83,13 @@ test "with warnings, eight can really go and everyone still be noticed" {
   expect game.troubles.is_empty()
 }
 
-// Colin has no way to sound the hooter until he's friends with Wilf, who knows Kit.
-fn colin_makes_two_friends() -> List<Move> {
-  [
-    :trace(:stocktake), :disconnect(:cable(:stocktake)), :reroute(:guarantees, :squirrel),
-    :disconnect(:cable(:magpie_link)), :reroute(:franking, :cuckoo), off(:tock),
-    :disconnect(:cable(:hooter)), :wait, :visit(:colin),
-  ]
-}
-
 test "one tea in time is enough, even if a friend made over the second job helps with the first" {
-  expect regard(finished(colin_makes_two_friends()), :colin) == :fond
+  expect regard(finished(colin_needs_two_friends() + [:wait, :visit(:colin)]), :colin) == :fond
 }
 
 test "the stocktake is left broken if it rests on Miss Marlow, who's busy when it's next due" {
   teas = [unplug(:guarantees), :visit(:colin), unplug(:birthdays), unplug(:tax), :visit(:colin)]
-  game = finished(until(colin_makes_two_friends(), "6 Dec") + teas)
+  game = finished(until(colin_needs_two_friends() + [:wait, :visit(:colin)], "6 Dec") + teas)
   expect game.job_held_by(:edith) == :stocktake and regard(game, :colin) == :unaware(:stocktake)
 }
 

@@ -2,14 +2,11 @@
 import ../world/calendar { short_date }
 import ../world/people { Person }
 import ./farewell { regard }
-import ./game { Game }
 import ./logbook { Move }
-import ./playing { finished, off, played, plug_in, stan_helps_bea, unplug, until, weeks }
-import ./workarounds { Way, Workaround, are_friends, is_free }
-
-fn symptoms_of(game: Game) -> List<Text> {
-  game.troubles.map(trouble => "{trouble.symptom.job.name} {short_date(trouble.symptom.day)}")
+import ./playing {
+  finished, off, played, plug_in, stan_helps_bea, symptoms_of, unplug, until, weeks,
 }
+import ./workarounds { Way, Workaround, are_friends, is_free }
 
 test "a colleague does one job by hand, even once that job's own cable is mended" {
   mend = each(List<Move>(), [plug_in(:ovens)])

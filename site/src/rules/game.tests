@@ -1,13 +1,8 @@
-import ../world/calendar { short_date }
-import ./playing { back_on, finished, off, played, weeks }
+import ./playing { back_on, finished, off, played, symptoms_of, unplug, weeks }
 import ./symptoms { Symptom }
 
-fn symptoms_of(game: Game) -> List<Text> {
-  game.troubles.map(trouble => "{trouble.symptom.job.name} {short_date(trouble.symptom.day)}")
-}
-
 test "nobody misses a machine that nobody uses" {
-  game = finished([off(:telex), :disconnect(:cable(:typing_pool))])
+  game = finished([off(:telex), unplug(:typing_pool)])
   expect game.is_over() and game.troubles.is_empty()
   expect game.last_runs.size == 18 and not game.last_traffic.has(:parasols)
 }

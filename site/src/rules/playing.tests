@@ -22,6 +22,15 @@ pub fn lapse(cable: Cable) -> List<Move> { [unplug(cable), :wait, plug_in(cable)
 // Stan takes on the oven timer at this tea, on 11 January. It's then 18 January.
 pub fn stan_helps_bea() -> List<Move> { [unplug(:ovens), :wait, :visit(:bea)] }
 
+// Colin's two jobs are both cut off. He has no way to sound the hooter until the stocktake makes
+// him friends with Wilf, who knows Kit. It's then 15 February.
+pub fn colin_needs_two_friends() -> List<Move> {
+  [
+    :trace(:stocktake), unplug(:stocktake), :reroute(:guarantees, :squirrel), unplug(:magpie_link),
+    :reroute(:franking, :cuckoo), off(:tock), unplug(:hooter),
+  ]
+}
+
 // Adds waits to the moves until it's the Monday that's given, as in "1 Nov".
 pub fn until(moves: [Move], monday: Str) -> List<Move> {
   week =
@@ -49,14 +58,19 @@ pub fn played(moves: [Move]) -> Game {
 // Plays the moves, and then waits for the year to end.
 pub fn finished(moves: [Move]) -> Game { played(whole_year(moves)) }
 
+// Lists each complaint and silence, as in "tax Tue 13 Apr".
+pub fn symptoms_of(game: Game) -> List<Text> {
+  game.troubles.map(trouble => "{trouble.symptom.job.name} {short_date(trouble.symptom.day)}")
+}
+
 // Seven machines go and an eighth is spared, without any job ever being broken when it's needed.
 pub fn careful_plan() -> List<Move> {
   [
-    off(:telex), :disconnect(:cable(:typing_pool)), :disconnect(:cable(:parasols)),
-    :reroute(:patterns, :bertha), off(:caxton), :disconnect(:cable(:caxton_link)),
-    :reroute(:letters, :bertha), off(:quill), :reroute(:tax, :mother), off(:domesday),
-    :reroute(:stocktake, :magpie), off(:squirrel), :reroute(:birthdays, :magpie), off(:temp2),
-    :reroute(:chess, :pigeon), :reroute(:night_school, :hermes), off(:gossip), :spare(:tock),
+    off(:telex), unplug(:typing_pool), unplug(:parasols), :reroute(:patterns, :bertha),
+    off(:caxton), unplug(:caxton_link), :reroute(:letters, :bertha), off(:quill),
+    :reroute(:tax, :mother), off(:domesday), :reroute(:stocktake, :magpie), off(:squirrel),
+    :reroute(:birthdays, :magpie), off(:temp2), :reroute(:chess, :pigeon),
+    :reroute(:night_school, :hermes), off(:gossip), :spare(:tock),
   ]
 }
 

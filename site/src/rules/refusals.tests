@@ -1,4 +1,4 @@
-import ./playing { finished, off, played, weeks }
+import ./playing { finished, off, played, plug_in, unplug, weeks }
 
 test "a plug needs a free socket of its own kind, on a machine that's running" {
   game = played([off(:bertha)])
@@ -9,8 +9,8 @@ test "a plug needs a free socket of its own kind, on a machine that's running" {
 }
 
 test "a plug can't go back once its socket has been given away" {
-  game = played([:disconnect(:cable(:letters)), :reroute(:menu, :quill)])
-  expect game.refusal(:reconnect(:cable(:letters))) == :no_socket
+  game = played([unplug(:letters), :reroute(:menu, :quill)])
+  expect game.refusal(plug_in(:letters)) == :no_socket
 }
 
 test "a link can't be plugged into its own machine, or into one that needs it" {

@@ -18,7 +18,7 @@ test "each silence shows in the week when its job first fails, and no sooner" {
     (:night_school, 25),
     (:lemon_tree, 44),
   ] {
-    cut = [Move.disconnect(:cable(job.cable))]
+    cut = [unplug(job.cable)]
     expect stale_jobs(cut + weeks(week - 1)).is_empty()
     expect stale_jobs(cut + weeks(week)) == [job]
   }

@@ -1,7 +1,9 @@
 import ../rules/farewell { regard }
 import ../rules/logbook { Move }
 import ../rules/plain_year { PlainYear }
-import ../rules/playing { off, played, plug_in, stan_helps_bea, unplug, until, weeks }
+import ../rules/playing {
+  colin_needs_two_friends, off, played, plug_in, stan_helps_bea, unplug, until, weeks,
+}
 import ../rules/random_years { random_year }
 import ../world/cables { Cable }
 import ./outcomes { outcome_in_words }
@@ -10,10 +12,10 @@ test "tea takes no credit, and makes no amends, for a way that someone finds alo
   // Bea makes friends with Noor and then Colin, who so comes to know Stan. Stan has no way to get
   // the forecast until Colin turns to him, after tea, and introduces Wilf.
   introductions: List<Move> = [
-    :disconnect(:cable(:menu)), :disconnect(:cable(:payslips)), :wait, :visit(:bea),
-    :reconnect(:cable(:payslips)), :disconnect(:cable(:ovens)), :wait, :visit(:bea),
+    unplug(:menu), unplug(:payslips), :wait, :visit(:bea), plug_in(:payslips), unplug(:ovens),
+    :wait, :visit(:bea),
   ]
-  cuts: List<Move> = [off(:tock), :disconnect(:cable(:hooter)), off(:pigeon)]
+  cuts: List<Move> = [off(:tock), unplug(:hooter), off(:pigeon)]
   before = played(introductions + cuts + weeks(2))
   after = played(introductions + cuts + weeks(2) + [Move.visit(:stan)])
   expect news(before, after, :stan) == [
@@ -28,14 +30,8 @@ test "tea takes no credit, and makes no amends, for a way that someone finds alo
 }
 
 test "tea tells of a way that comes from a friend who was made at that tea" {
-  // Colin has no way to sound the hooter until he's friends with Wilf, who knows Kit.
-  rewiring: List<Move> = [
-    :trace(:stocktake), :disconnect(:cable(:stocktake)), :reroute(:guarantees, :squirrel),
-    :disconnect(:cable(:magpie_link)), :reroute(:franking, :cuckoo), off(:tock),
-    :disconnect(:cable(:hooter)),
-  ]
-  before = played(rewiring + weeks(2))
-  after = played(rewiring + weeks(2) + [Move.visit(:colin)])
+  waiting = colin_needs_two_friends() + weeks(2)
+  (before, after) = (played(waiting), played(waiting + [Move.visit(:colin)]))
   expect news(before, after, :colin) == [
     "You find another way for the factory hooter. Colin shares Kit's timer.",
     "You find another way for the stocktake. Colin shares Wilf's terminal.",

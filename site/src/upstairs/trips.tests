@@ -1,5 +1,5 @@
 import test_tabs { css, open_tab }
-import ../rules/playing { off }
+import ../rules/playing { off, unplug }
 import ../steps { clock_in, have_tea, open_app, pass_weeks, resume, switch_off }
 
 with test_tabs
@@ -74,7 +74,7 @@ test "a hooter that's cut off doesn't sound when you trace it" {
 
 test "a far end is told as dead exactly when its chain is cut, on the trip and afterward" {
   set_time_limit(120s)
-  tab = resume([off(:gossip), :disconnect(:cable(:bertha_link)), :disconnect(:cable(:forecast))])
+  tab = resume([off(:gossip), unplug(:bertha_link), unplug(:forecast)])
   for number in 1..=24 {
     tab.press_in("Cable {number}", "enter")
     var tales = List<Text>()
