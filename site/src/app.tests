@@ -1,7 +1,8 @@
 import test_tabs { css, open_tab }
 import ./rules/playing { off, weeks }
 import ./steps {
-  at_the_card, clock_in, note_on, open_app, pass_weeks, resume, switch_off, wait_for_card,
+  at_the_card, clock_in, look_up, note_on, open_app, pass_weeks, resume, switch_off, use_screen,
+  wait_for_card,
 }
 
 with test_tabs
@@ -45,10 +46,7 @@ test "two tabs play the same year" {
 
 test "a trouble that's on the screen goes away when another tab starts the year again" {
   first = resume([off(:dot)] + weeks(3))
-  if each(false, true) {
-    open_app(first, "Staff")
-    first.press_in("Dev", "enter")
-  }
+  if each(false, true) { look_up(first, "Dev") }
 
   expect first.has_text(css(".outcome"), "Dev gave up on you")
   second = open_tab("/")
@@ -75,8 +73,7 @@ test "an old save opens with its troubles and workarounds, and is judged by toda
   expect note_on(tab, :dev) == "Let down over the parcel labels"
 
   tab.click("See what you missed")
-  open_app(tab, "Staff")
-  tab.press_in("Dev", "enter")
+  look_up(tab, "Dev")
   expect tab.texts(css(".outcome")) == [
     "Dev gave up on you, and found another way on Mon 18 Jan. Dev has run a lead down the stairs to CAXTON.",
   ]
@@ -92,7 +89,7 @@ test "a save that can't be read gives a new year" {
 
 test "on a phone, the basement is one more program, and every window fits" {
   tab = clock_in()
-  tab.resize(390, 800)
+  use_screen(tab, :phone)
   for title in ["Help desk", "Noticeboard", "Staff", "Your log", "Basement"] {
     open_app(tab, title)
     expect tab.texts(css(".frame h2")) == [title]

@@ -3,7 +3,7 @@ import test_tabs { css }
 import ./rules/logbook { Move }
 import ./rules/playing { outright_win, plug_in, stan_helps_bea, unplug, until }
 import ./steps {
-  at_the_card, clock_in, have_tea, note_on, open_app, resume, troubles_of, wait_for_card,
+  at_the_card, clock_in, deeds, have_tea, note_on, open_app, resume, troubles_of, wait_for_card,
   written_by,
 }
 import ./world/jobs { Job }
@@ -151,8 +151,7 @@ test "Bea's printer is only lent once, even in a year that was saved when it was
     expect have_tea(tab, "Noor")[0].contains("Bea's printer is already lent to Maureen.")
   }
 
-  open_app(tab, "Your log")
-  expect tab.texts(css(".deed")).reversed() == [
+  expect deeds(tab) == [
     "Traced Cable 4", "Traced Cable 10", "Unplugged Cable 4", "Had tea with Maureen",
     "Unplugged Cable 10", "Switched off QUILL", "Had tea with Noor",
   ]

@@ -22,10 +22,38 @@ pub fn pass_weeks(tab: BrowserTab, count: Int) {
 
 pub fn open_app(tab: BrowserTab, title: Str) { tab.click(css(".dock .name", text: title)) }
 
-// Returns what the technician finds out.
-pub fn have_tea(tab: BrowserTab, name: Str) -> List<Text> {
+// A new tab is the size of the monitor.
+pub table Screen | width: Int | height: Int {
+  monitor        | 1280       | 800
+  laptop         | 1280       | 720
+  tablet         | 900        | 700
+  phone          | 390        | 800
+  short_phone    | 390        | 600
+  small_phone    | 360        | 600
+}
+
+pub fn use_screen(tab: BrowserTab, screen: Screen) { tab.resize(screen.width, screen.height) }
+
+// On a narrow screen, the basement is a program that has to be opened.
+pub fn show_basement_on(tab: BrowserTab, screen: Screen) {
+  use_screen(tab, screen)
+  if screen.width < 1000 { open_app(tab, "Basement") }
+}
+
+// Lists the log's entries, oldest first.
+pub fn deeds(tab: BrowserTab) -> List<Text> {
+  open_app(tab, "Your log")
+  tab.texts(css(".deed")).reversed()
+}
+
+pub fn look_up(tab: BrowserTab, name: Str) {
   open_app(tab, "Staff")
   tab.press_in(name, "enter")
+}
+
+// Returns what the technician finds out.
+pub fn have_tea(tab: BrowserTab, name: Str) -> List<Text> {
+  look_up(tab, name)
   tab.click("Go up for tea (1 week)")
   findings = tab.texts(css(".finding"))
   tab.click("Back downstairs")
@@ -58,8 +86,7 @@ pub fn note_on(tab: BrowserTab, signer: Person) -> Text? { written_by(tab, signe
 // Closes the card, and returns the date and the report of each of that person's troubles.
 pub fn troubles_of(tab: BrowserTab, name: Str) -> List<Text> {
   if tab.is_visible("See what you missed") { tab.click("See what you missed") }
-  open_app(tab, "Staff")
-  tab.press_in(name, "enter")
+  look_up(tab, name)
   tab.texts(css(".job > small, .job > .outcome"))
 }
 

@@ -1,6 +1,6 @@
 import test_tabs { css }
 import ../rules/playing { back_on, off, unplug }
-import ../steps { clock_in, have_tea, open_app, resume, pass_weeks, switch_off }
+import ../steps { Screen, clock_in, have_tea, pass_weeks, resume, show_basement_on, switch_off }
 import ../world/cables { Cable }
 import ../world/machines { Machine }
 
@@ -144,9 +144,7 @@ test "a lead leaves the drawing at tea, and not when its job's cable is mended" 
 test "the zoom buttons are outside the drawing's frame, and still zoom it" {
   set_time_limit(120s)
   tab = clock_in()
-  (width, height) = each((1280, 720), (900, 700), (390, 600))
-  tab.resize(width, height)
-  if width < 1000 { open_app(tab, "Basement") }
+  show_basement_on(tab, each(Screen.laptop, Screen.tablet, Screen.short_phone))
   (frame, buttons) =
     (tab.bounding_box(css(".zoomable-frame")), tab.bounding_box(css(".zoomable-buttons")))
   expect buttons.x >= frame.x + frame.width or buttons.y >= frame.y + frame.height

@@ -2,7 +2,9 @@
 import test_tabs { BrowserTab, css }
 import ../rules/logbook { Move }
 import ../rules/playing { off, plug_in, stan_helps_bea, unplug, until }
-import ../steps { clock_in, double_tap, have_tea, open_app, resume, wait_for_card }
+import ../steps {
+  Screen, clock_in, double_tap, have_tea, open_app, resume, show_basement_on, wait_for_card,
+}
 import ../world/cables { Cable }
 import ../world/machines { Machine }
 
@@ -153,9 +155,7 @@ fn is_in_sight(tab: BrowserTab, selector: Str) -> Bool {
 test "a long line can be read whole, with all of the panel's buttons in sight" {
   set_time_limit(120s)
   tab = resume(crowded_year())
-  (width, height) = each((1280, 720), (390, 800))
-  tab.resize(width, height)
-  if width < 1000 { open_app(tab, "Basement") }
+  show_basement_on(tab, each(Screen.laptop, Screen.phone))
   for (part, jobs) in [("BIG BEN", 11), ("MOTHER's link", 8), ("MOTHER", 8), ("Cable 10", 2)] {
     expect line_on(tab, part).split('(').list().size == jobs + 1
     expect is_in_sight(tab, ".inspector") and is_in_sight(tab, ".would-stop")
@@ -165,8 +165,7 @@ test "a long line can be read whole, with all of the panel's buttons in sight" {
 
 test "on a short phone, a long line leaves the buttons that act on the part in sight" {
   tab = resume(crowded_year())
-  tab.resize(360, 600)
-  open_app(tab, "Basement")
+  show_basement_on(tab, :small_phone)
   for part in ["BIG BEN", "MOTHER's link"] {
     expect line_on(tab, part).starts_with("Would stop: ")
     expect is_in_sight(tab, ".inspector .actions")
@@ -176,15 +175,11 @@ test "on a short phone, a long line leaves the buttons that act on the part in s
 test "a double press makes one move even though the long line goes, and its button moves" {
   set_time_limit(120s)
   tab = resume(crowded_year())
-  is_phone = each(false, true)
-  if is_phone {
-    tab.resize(390, 800)
-    open_app(tab, "Basement")
-  }
-
+  screen = each(Screen.monitor, Screen.phone)
+  show_basement_on(tab, screen)
   tab.press_in("BIG BEN", "enter")
   for (button, off_count) in [("Switch off", 1), ("Switch on", 0)] {
-    if is_phone { double_tap(tab, button) } else { tab.double_click(button) }
+    if screen == :phone { double_tap(tab, button) } else { tab.double_click(button) }
     expect tab.count(css(".unit.off")) == off_count
     expect tab.texts(css(".inspector h3")) == ["BIG BEN"] and tab.is_disabled("Show all")
   }

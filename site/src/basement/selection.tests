@@ -1,7 +1,7 @@
 // Putting the chosen part down with Escape.
 import test_tabs { BrowserTab, css, role, wait }
 import ../rules/playing { off }
-import ../steps { clock_in, open_app, resume }
+import ../steps { Screen, clock_in, open_app, resume, use_screen }
 
 with test_tabs
 
@@ -12,7 +12,7 @@ fn heading(tab: BrowserTab) -> Text { tab.texts(css(".inspector h3")).join("") }
 test "Escape puts the part down after a move, and after choosing it by its button" {
   set_time_limit(120s)
   tab = clock_in()
-  tab.resize(1280, 720)
+  use_screen(tab, :laptop)
   for (button, chosen) in [
     ("Switch off", "DOT"), ("Next week", "DOT"), ("Look at Cable 3", "Cable 3"),
   ] {
@@ -26,7 +26,7 @@ test "Escape puts the part down after a move, and after choosing it by its butto
 
 test "Escape closes Reroute's menu, and a second Escape puts the cable down" {
   tab = clock_in()
-  tab.resize(1280, 720)
+  use_screen(tab, :laptop)
   tab.press_in("Cable 3", "enter")
   tab.click("Reroute")
   expect tab.is_visible("To CAXTON")
@@ -40,13 +40,13 @@ test "Escape closes Reroute's menu, and a second Escape puts the cable down" {
 test "Escape puts the part down from every stop of the keyboard, whichever program is open" {
   set_time_limit(120s)
   tab = resume([off(:dot), :wait])
-  (width, app, start) = each(
-    (1280, "Help desk", "Next week"),
-    (1280, "Staff", "Cable 2"),
-    (1280, "Your log", "Cable 2"),
-    (390, "Basement", "Cable 2"),
+  (screen, app, start) = each(
+    (Screen.monitor, "Help desk", "Next week"),
+    (:monitor, "Staff", "Cable 2"),
+    (:monitor, "Your log", "Cable 2"),
+    (:phone, "Basement", "Cable 2"),
   )
-  tab.resize(width, 800)
+  use_screen(tab, screen)
   open_app(tab, app)
   tab.focus(start)
   while not tab.is_focused(css("[role=tab][aria-selected=true]")) {
@@ -118,7 +118,7 @@ test "Escape closes only a trip's report, even after a click outside it" {
 test "on a phone, Escape in another program leaves the part chosen" {
   tab = clock_in()
   tab.press_in("DOT", "enter")
-  tab.resize(390, 800)
+  use_screen(tab, :phone)
   open_app(tab, "Staff")
   tab.press("escape")
   open_app(tab, "Basement")

@@ -1,15 +1,9 @@
-import test_tabs { BrowserTab, css, wait }
+import test_tabs { css, wait }
 import ../rules/logbook { Move }
 import ../rules/playing { off, unplug }
-import ../steps { clock_in, double_press, double_tap, open_app, resume }
+import ../steps { Screen, clock_in, deeds, double_press, double_tap, resume, show_basement_on }
 
 with test_tabs
-
-// Lists the log's entries, oldest first.
-fn deeds(tab: BrowserTab) -> List<Text> {
-  open_app(tab, "Your log")
-  tab.texts(css(".deed")).reversed()
-}
 
 test "a double press switches DOT on, and a separate click switches it off" {
   set_time_limit(120s)
@@ -65,22 +59,10 @@ test "quick taps that switch off two machines aren't a double tap" {
   expect deeds(tab) == ["Switched off DOT", "Switched off TELEX"]
 }
 
-// Opens the panel on a part, on a screen of either layout.
-fn look_at(part: Str, moves: List<Move>, is_phone: Bool) -> BrowserTab {
-  tab = resume([Move.wait] + moves)
-  if is_phone {
-    tab.resize(390, 800)
-    open_app(tab, "Basement")
-  }
-
-  tab.press_in(part, "enter")
-  tab
-}
-
 // The buttons are read off the page, so one that's added later is tried too.
 test "on every button of the panel that makes a move, a double press does just what one click does" {
   set_time_limit(120s)
-  is_phone = each(false, true)
+  screen = each(Screen.monitor, Screen.phone)
   (part, moves): (Text, List<Move>) = each(
     ("DOT", []),
     ("DOT", [off(:dot)]),
@@ -89,7 +71,9 @@ test "on every button of the panel that makes a move, a double press does just w
     ("Cable 4", [unplug(:payslips), :trace(:payslips)]),
   )
   offered = css(".inspector .actions button:not([aria-disabled=true], [aria-haspopup])")
-  tab = look_at(part, moves, is_phone)
+  tab = resume([Move.wait] + moves)
+  show_basement_on(tab, screen)
+  tab.press_in(part, "enter")
   (before, buttons) = (tab.stored(:local, "year"), tab.texts(offered))
   expect not buttons.is_empty()
   for button in buttons {
@@ -99,7 +83,7 @@ test "on every button of the panel that makes a move, a double press does just w
       wait(1s)
       if not is_double {
         tab.click(button)
-      } else if is_phone {
+      } else if screen == :phone {
         double_tap(tab, button)
       } else {
         tab.double_click(button)

@@ -1,6 +1,6 @@
 import test_tabs { css, wait }
 import ../rules/playing { off, weeks }
-import ../steps { clock_in, double_press, open_app, resume, switch_off }
+import ../steps { clock_in, double_press, look_up, resume, switch_off }
 
 with test_tabs
 
@@ -35,8 +35,7 @@ test "Next week counts both halves of a double click" {
 test "of all that spends time, only Next week counts a double click or a double tap twice" {
   set_time_limit(120s)
   tab = resume([off(:dot)])
-  open_app(tab, "Staff")
-  tab.press_in("Dev", "enter")
+  look_up(tab, "Dev")
   tab.press_in("Cable 3", "enter")
   (control, date) = each(
     ("Go up for tea (1 week)", "Mon 11 Jan"),

@@ -1,6 +1,6 @@
 import test_tabs { css }
 import ../rules/playing { off, plug_in, stan_helps_bea, unplug }
-import ../steps { clock_in, resume, have_tea, open_app, pass_weeks, switch_off }
+import ../steps { clock_in, have_tea, look_up, open_app, pass_weeks, resume, switch_off }
 import ../world/cables { Cable }
 
 with test_tabs
@@ -20,8 +20,7 @@ test "a silence comes out over tea, and ends in a friendship" {
   tab = clock_in()
   switch_off(tab, "GOSSIP")
   pass_weeks(tab, 1)
-  open_app(tab, "Staff")
-  tab.press_in("Wilf", "enter")
+  look_up(tab, "Wilf")
   expect tab.is_visible("You have no idea what Wilf relies on.")
 
   expect have_tea(tab, "Wilf")[..2] == [
@@ -48,8 +47,7 @@ test "someone with nobody to turn to stays cut off until it's mended" {
 
 test "a double click is one tea" {
   tab = clock_in()
-  open_app(tab, "Staff")
-  tab.press_in("Bea", "enter")
+  look_up(tab, "Bea")
   tab.double_click("Go up for tea (1 week)")
   tab.click("Back downstairs")
   expect tab.is_visible("51 weeks left")
@@ -64,8 +62,7 @@ test "the technician owns up to a cut only if the cable is known to be theirs" {
 
 test "a workaround is in plain sight before its silence is heard" {
   tab = resume([unplug(:menu), :trace(:patterns), :wait])
-  open_app(tab, "Staff")
-  tab.press_in("Bea", "enter")
+  look_up(tab, "Bea")
   expect tab.is_visible("You have no idea what Bea relies on.")
   expect tab.texts(css(".friendships li")) == ["Bea gives Noor the corner piece of the crumble."]
   tab.press_in("Cable 10", "enter")
@@ -74,8 +71,7 @@ test "a workaround is in plain sight before its silence is heard" {
 
 test "a helper's page gives their month and their job, and so does the page of whoever they help" {
   tab = resume(stan_helps_bea())
-  open_app(tab, "Staff")
-  tab.press_in("Stan", "enter")
+  look_up(tab, "Stan")
   expect tab.texts(css(".helping p"))
     == ["Busy in November: watching the roof for fireworks.", "By hand: the oven timer, for Bea."]
   tab.press_in("Noor", "enter")
@@ -102,8 +98,7 @@ test "the circle draws a favour until it's handed back, and then a friendship" {
 
 test "two friendships of one person's share a line" {
   tab = resume([unplug(:ovens), unplug(:menu), :wait, :visit(:bea)])
-  open_app(tab, "Staff")
-  tab.press_in("Bea", "enter")
+  look_up(tab, "Bea")
   expect tab.texts(css(".way")) == [
     "Workaround: Stan sees to it for Bea, by a pocket watch. Stan's busy month is November.",
     "Workaround: Bea shares Noor's printer.",

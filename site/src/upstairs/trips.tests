@@ -1,6 +1,6 @@
 import test_tabs { css, open_tab }
 import ../rules/playing { off, unplug }
-import ../steps { clock_in, have_tea, open_app, pass_weeks, resume, switch_off }
+import ../steps { clock_in, have_tea, look_up, pass_weeks, resume, switch_off }
 
 with test_tabs
 
@@ -35,8 +35,7 @@ test "a tea is told even though the help desk is open in another tab" {
 test "a trip's report stays as it was until it's closed, whatever another tab saves" {
   tab = resume([off(:dot), off(:hermes), :wait])
   if each(true, false) {
-    open_app(tab, "Staff")
-    tab.press_in("Bea", "enter")
+    look_up(tab, "Bea")
     tab.click("Go up for tea (1 week)")
   } else {
     tab.press_in("Cable 4", "enter")
