@@ -1,6 +1,6 @@
 // Steps that the page tests share.
 import json
-import test_tabs { BrowserTab, css, open_tab, wait }
+import test_tabs { BrowserTab, css, open_tab }
 import ./rules/logbook { Move }
 import ./rules/playing { whole_year }
 import ./world/people { Person }
@@ -88,21 +88,4 @@ pub fn troubles_of(tab: BrowserTab, name: Str) -> List<Text> {
   if tab.is_visible("See what you missed") { tab.click("See what you missed") }
   look_up(tab, name)
   tab.texts(css(".job > small, .job > .outcome"))
-}
-
-// The second tap lands on the same spot, whatever the first has put there.
-pub fn double_tap(tab: BrowserTab, target: Str) {
-  box = tab.bounding_box(target)
-  (x, y) = (box.x + box.width / 2.0, box.y + box.height / 2.0)
-  for _ in 0..2 {
-    surface = css(if tab.is_visible(css("dialog")) { "dialog" } else { "html" })
-    corner = tab.bounding_box(surface)
-    tab.finger_down(surface, x - corner.x, y - corner.y)
-    tab.finger_up()
-    wait(300ms)
-  }
-}
-
-pub fn double_press(tab: BrowserTab, target: Str) {
-  if each(true, false) { tab.double_click(target) } else { double_tap(tab, target) }
 }

@@ -1,8 +1,6 @@
 import test_tabs { css }
 import ../rules/playing { back_on, off, unplug }
 import ../steps { Screen, clock_in, have_tea, pass_weeks, resume, show_basement_on, switch_off }
-import ../world/cables { Cable }
-import ../world/machines { Machine }
 
 with test_tabs
 
@@ -111,27 +109,6 @@ test "a cable is chosen by its number, and its light stops at a loose plug" {
 test "the quota's meter tells a spared machine from those that are off" {
   tab = resume([off(:telex), off(:dot), :spare(:tock)])
   expect (tab.count(css(".quota .filled")), tab.count(css(".quota .fudged"))) == (2, 1)
-}
-
-test "Escape puts the chosen part down, and brings back the hints" {
-  tab = clock_in()
-  tab.press_in("DOT", "enter")
-  expect not tab.is_visible("A lamp lights")
-  tab.press("escape")
-  expect tab.is_visible("A lamp lights") and tab.count(css(".dimmed")) == 0
-}
-
-test "the keyboard can make every choice that the pointer can, which is any part or none" {
-  set_time_limit(120s)
-  tab = clock_in()
-  key = each("enter", "space")
-  for title in Cable.all.map(cable => cable.title()) + Machine.all.map(it => "{it.title}") {
-    tab.press_in(title, key)
-    expect tab.texts(css(".inspector h3")) == [title]
-    tab.press("escape")
-    expect tab.texts(css(".inspector h3")) == ["Choose a machine or a cable"]
-    expect tab.count(css(".dimmed")) == 0 and tab.is_focused(title)
-  }
 }
 
 test "a lead leaves the drawing at tea, and not when its job's cable is mended" {

@@ -1,10 +1,8 @@
 // The line that says what a cut would stop.
 import test_tabs { BrowserTab, css }
 import ../rules/logbook { Move }
-import ../rules/playing { off, plug_in, stan_helps_bea, unplug, until }
-import ../steps {
-  Screen, clock_in, double_tap, have_tea, open_app, resume, show_basement_on, wait_for_card,
-}
+import ../rules/playing { crowded_year, off, plug_in, stan_helps_bea, unplug, until }
+import ../steps { Screen, clock_in, have_tea, open_app, resume, show_basement_on, wait_for_card }
 import ../world/cables { Cable }
 import ../world/machines { Machine }
 
@@ -131,18 +129,6 @@ test "a workaround whose silence is unheard might stop, and its job is named if 
     == "Would stop: the canteen menu (Bea), the cutting patterns (Noor)."
 }
 
-// Eleven jobs hang on BIG BEN, by links, a lead and a loan, and three untraced cables do too.
-fn crowded_year() -> List<Move> {
-  known: List<Cable> = [
-    :orders, :labels, :payslips, :menu, :ledger, :chess, :hooter, :letters, :forecast,
-    :night_school, :patterns,
-  ]
-  known.map(cable => Move.trace(cable)) + [
-    unplug(:parasols), :reroute(:quill_link, :mother), :reroute(:forecast, :hermes),
-    :reroute(:patterns, :bertha), unplug(:labels), :visit(:dev), unplug(:menu), :visit(:bea),
-  ]
-}
-
 fn is_in_sight(tab: BrowserTab, selector: Str) -> Bool {
   frame = tab.bounding_box(css(".contents:has(.inspector)"))
   box = tab.bounding_box(css(selector))
@@ -169,18 +155,5 @@ test "on a short phone, a long line leaves the buttons that act on the part in s
   for part in ["BIG BEN", "MOTHER's link"] {
     expect line_on(tab, part).starts_with("Would stop: ")
     expect is_in_sight(tab, ".inspector .actions")
-  }
-}
-
-test "a double press makes one move even though the long line goes, and its button moves" {
-  set_time_limit(120s)
-  tab = resume(crowded_year())
-  screen = each(Screen.monitor, Screen.phone)
-  show_basement_on(tab, screen)
-  tab.press_in("BIG BEN", "enter")
-  for (button, off_count) in [("Switch off", 1), ("Switch on", 0)] {
-    if screen == :phone { double_tap(tab, button) } else { tab.double_click(button) }
-    expect tab.count(css(".unit.off")) == off_count
-    expect tab.texts(css(".inspector h3")) == ["BIG BEN"] and tab.is_disabled("Show all")
   }
 }

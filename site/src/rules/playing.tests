@@ -63,6 +63,18 @@ pub fn symptoms_of(game: Game) -> List<Text> {
   game.troubles.map(trouble => "{trouble.symptom.job.name} {short_date(trouble.symptom.day)}")
 }
 
+// Eleven jobs hang on BIG BEN, by links, a lead and a loan, and three untraced cables do too.
+pub fn crowded_year() -> List<Move> {
+  known: List<Cable> = [
+    :orders, :labels, :payslips, :menu, :ledger, :chess, :hooter, :letters, :forecast,
+    :night_school, :patterns,
+  ]
+  known.map(cable => Move.trace(cable)) + [
+    unplug(:parasols), :reroute(:quill_link, :mother), :reroute(:forecast, :hermes),
+    :reroute(:patterns, :bertha), unplug(:labels), :visit(:dev), unplug(:menu), :visit(:bea),
+  ]
+}
+
 // Seven machines go and an eighth is spared, without any job ever being broken when it's needed.
 pub fn careful_plan() -> List<Move> {
   [

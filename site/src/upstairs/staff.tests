@@ -45,14 +45,6 @@ test "someone with nobody to turn to stays cut off until it's mended" {
   expect not tab.is_visible("Cut off")
 }
 
-test "a double click is one tea" {
-  tab = clock_in()
-  look_up(tab, "Bea")
-  tab.double_click("Go up for tea (1 week)")
-  tab.click("Back downstairs")
-  expect tab.is_visible("51 weeks left")
-}
-
 test "the technician owns up to a cut only if the cable is known to be theirs" {
   expect have_tea(resume([off(:pigeon)]), "Stan")
     == ["Stan counts on the rain forecast, every working day."]

@@ -2,12 +2,35 @@
 import test_tabs { BrowserTab, css, role, wait }
 import ../rules/playing { off }
 import ../steps { Screen, clock_in, open_app, resume, use_screen }
+import ../world/cables { Cable }
+import ../world/machines { Machine }
 
 with test_tabs
 
 const nothing_chosen = "Choose a machine or a cable"
 
 fn heading(tab: BrowserTab) -> Text { tab.texts(css(".inspector h3")).join("") }
+
+test "Escape puts the chosen part down, and brings back the hints" {
+  tab = clock_in()
+  tab.press_in("DOT", "enter")
+  expect not tab.is_visible("A lamp lights")
+  tab.press("escape")
+  expect tab.is_visible("A lamp lights") and tab.count(css(".dimmed")) == 0
+}
+
+test "the keyboard can make every choice that the pointer can, which is any part or none" {
+  set_time_limit(120s)
+  tab = clock_in()
+  key = each("enter", "space")
+  for title in Cable.all.map(cable => cable.title()) + Machine.all.map(it => "{it.title}") {
+    tab.press_in(title, key)
+    expect heading(tab) == title
+    tab.press("escape")
+    expect heading(tab) == nothing_chosen
+    expect tab.count(css(".dimmed")) == 0 and tab.is_focused(title)
+  }
+}
 
 test "Escape puts the part down after a move, and after choosing it by its button" {
   set_time_limit(120s)
