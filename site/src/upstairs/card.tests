@@ -1,11 +1,12 @@
 import test_tabs { css }
 import ../rules/logbook { Move }
 import ../rules/playing {
-  back_on, careful_plan, lapse, off, plug_in, stan_helps_bea, unplug, until, weeks,
+  back_on, careful_plan, lapse, off, outright_win, plug_in, stan_helps_bea, unplug, until, weeks,
 }
 import ../steps {
   at_the_card, clock_in, have_tea, note_on, resume, troubles_of, wait_for_card, written_by,
 }
+import ../world/jobs { Job }
 
 with test_tabs
 
@@ -167,4 +168,34 @@ test "Stan writes that you came if you traced his cable after it failed, and not
   )
   expect written_by(at_the_card(moves), :stan)
     == ["{words} We'll say no more about the rain forecast.", "Stan", "Noticed late"]
+}
+
+// The job's cable is traced, and then unplugged on 6 December, just before tea with its person.
+fn cut_in_december(job: Job) -> List<Move> {
+  until([Move.trace(job.cable)], "6 Dec") + [unplug(job.cable), :visit(job.person)]
+}
+
+test "Miss Marlow finds out next year that Stan is busy when the heater is needed" {
+  tab = at_the_card(cut_in_december(:lemon_tree))
+  expect note_on(tab, :edith) == "Finds out on Wed 1 Nov 2000"
+  expect written_by(tab, :edith)[0].contains("I'll think of you in November")
+  expect written_by(tab, :stan)[2..]
+    == ["P.S. I'm still seeing to the lemon tree's heater for Miss Marlow.", "You never met"]
+  expect tab.is_visible("You noticed 0 of 12 people in time.")
+}
+
+test "Stan's help is enough if the job's own cable is back, or it's next due in January" {
+  mended = at_the_card(cut_in_december(:lemon_tree) + [plug_in(:lemon_tree)])
+  expect note_on(mended, :edith) == "Noticed in time"
+
+  ovens = at_the_card(cut_in_december(:ovens))
+  expect note_on(ovens, :bea) == "Noticed in time"
+  expect written_by(ovens, :stan)[2..]
+    == ["P.S. I'm still seeing to the oven timer for Bea.", "You never met"]
+}
+
+test "the year can be won outright" {
+  tab = at_the_card(outright_win())
+  expect tab.texts(css(".totals li"))[..3] == ["8 machines off", "0 complaints", "0 silences"]
+  expect tab.is_visible("You noticed 12 of 12 people in time.")
 }

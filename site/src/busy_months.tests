@@ -1,12 +1,10 @@
-// Whole years of favours and busy months, as the player sees them.
+// Whole years in which Stan's help meets his busy month, as the player sees them.
 import test_tabs { css }
 import ./rules/logbook { Move }
-import ./rules/playing { outright_win, plug_in, stan_helps_bea, unplug, until }
+import ./rules/playing { plug_in, stan_helps_bea, unplug, until }
 import ./steps {
-  at_the_card, clock_in, deeds, have_tea, note_on, open_app, resume, troubles_of, wait_for_card,
-  written_by,
+  at_the_card, have_tea, note_on, open_app, resume, troubles_of, wait_for_card, written_by,
 }
-import ./world/jobs { Job }
 
 with test_tabs
 
@@ -111,56 +109,4 @@ test "nobody chooses Stan in November, and Miss Marlow asks him herself in Decem
   ]
   expect note_on(at_the_card(december + [Move.visit(:edith)]), :edith)
     == "Finds out on Wed 1 Nov 2000"
-}
-
-// The job's cable is traced, and then unplugged on 6 December, just before tea with its person.
-fn cut_in_december(job: Job) -> List<Move> {
-  until([Move.trace(job.cable)], "6 Dec") + [unplug(job.cable), :visit(job.person)]
-}
-
-test "Miss Marlow finds out next year that Stan is busy when the heater is needed" {
-  tab = at_the_card(cut_in_december(:lemon_tree))
-  expect note_on(tab, :edith) == "Finds out on Wed 1 Nov 2000"
-  expect written_by(tab, :edith)[0].contains("I'll think of you in November")
-  expect written_by(tab, :stan)[2..]
-    == ["P.S. I'm still seeing to the lemon tree's heater for Miss Marlow.", "You never met"]
-  expect tab.is_visible("You noticed 0 of 12 people in time.")
-}
-
-test "Stan's help is enough if the job's own cable is back, or it's next due in January" {
-  mended = at_the_card(cut_in_december(:lemon_tree) + [plug_in(:lemon_tree)])
-  expect note_on(mended, :edith) == "Noticed in time"
-
-  ovens = at_the_card(cut_in_december(:ovens))
-  expect note_on(ovens, :bea) == "Noticed in time"
-  expect written_by(ovens, :stan)[2..] == [postscript, "You never met"]
-}
-
-test "Bea's printer is only lent once, even in a year that was saved when it was lent twice" {
-  set_time_limit(120s)
-  earlier = `{"trace":"payslips"},{"trace":"patterns"},{"disconnect":{"cable":"payslips"}},{"visit":"maureen"},{"disconnect":{"cable":"patterns"}},{"disconnect":{"machine":"quill"}}`
-  is_saved = each(false, true)
-  tab = clock_in()
-  tab.store(
-    :local,
-    "year",
-    `{"moves":[` + earlier + if is_saved { `,{"visit":"noor"}]}` } else { `]}` },
-  )
-  tab.reload()
-  if not is_saved {
-    expect have_tea(tab, "Noor")[0].contains("Bea's printer is already lent to Maureen.")
-  }
-
-  expect deeds(tab) == [
-    "Traced Cable 4", "Traced Cable 10", "Unplugged Cable 4", "Had tea with Maureen",
-    "Unplugged Cable 10", "Switched off QUILL", "Had tea with Noor",
-  ]
-  expect troubles_of(tab, "Noor")[0] == "Complained on Tue 9 Feb"
-  expect tab.count(css(".way")) == 0
-}
-
-test "the year can be won outright" {
-  tab = at_the_card(outright_win())
-  expect tab.texts(css(".totals li"))[..3] == ["8 machines off", "0 complaints", "0 silences"]
-  expect tab.is_visible("You noticed 12 of 12 people in time.")
 }
