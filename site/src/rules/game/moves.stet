@@ -86,7 +86,8 @@ pub fn Game.play(edit self, move: Move) -> Bool {
   true
 }
 
-// Any tea comes before the day's work.
+// Any tea comes before the day's work. The date moves on first, so that whatever then happens is
+// dated before `today`, as Game's claims require.
 fn Game.pass_day(edit self, host: Person?) {
   proved require @weeks_left() >= 0
   proved require if host is some(person) { not @is_over() and had_tea_on(@log, person, @today) }

@@ -47,9 +47,6 @@ fn Game.hand_back(edit self, person: Person, day: Day) {
   }
 
   for done, job in Job.all {
-    invariant (@today, @log, @troubles) == old (@today, @log, @troubles)
-    invariant every other: Job { @awaits_turn(other, day) }
-    invariant @keeps_the_past(old self, day) and @is_no_worse_than(old self, day)
     invariant every other: Job {
       @way_for(other)
         == if Int(other) < done and other.person == person and @has_own_chain(other) {
@@ -76,6 +73,7 @@ fn Game.drop_way(edit self, job: Job, day: Day) {
     @way_for(other) == if other == job { none } else { old @way_for(other) }
   }
 
+  // The lemmas show that a hand-back changes no other job, no earlier day and no trouble's ending.
   proof day_is_current(self, day)
   made = Workaround { day, job, way: none }
   @workarounds.push(made)
@@ -168,6 +166,7 @@ fn Game.talk_over(edit self, job: Job, day: Day) {
     if old @was_helped_with(other, day) { @was_helped_with(other, day) }
   }
 
+  // Their other jobs are of other kinds, so this one can't take a way that they need.
   proof kinds_differ(job)
   if @work_around(job, day) and @open_trouble(job) is some(at) { @end_trouble(at, day, :helped) }
 }

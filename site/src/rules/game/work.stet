@@ -75,6 +75,7 @@ fn Game.attempt(edit self, job: Job, day: Day) {
       and (new.symptom.job, new.symptom.day, new.symptom.way) == (job, day, @way_for(job))
   }
 
+  // The claims look back at this day, and the lemma says that they see the game as it stands.
   proof day_is_current(self, day)
   if not job.is_needed_on(day) or @open_trouble(job) is not none { return }
   if symptom_on(@log, day, job, @way_for(job)) is some(symptom) {
@@ -114,10 +115,14 @@ fn Game.work_around(edit self, job: Job, day: Day) -> Bool {
 
   way = choose(@log, @workarounds, job, day) else return false
   made = Workaround { day, job, way }
+
+  // Game's claims need the new workaround to be called for, and to take no other job's favour.
   prove log_on(@log, day) == @log
   prove is_called_for(made, @workarounds, @log)
   prove way is :lead(_) or every other: Job { @way_for(other) != way }
   @workarounds.push(made)
+
+  // No other job or day changes, and any favour that this job leaves wasn't working.
   proof changes_one_job(old @workarounds, @workarounds, made)
   proof endings_stay_earned(old self, @workarounds, made)
   prove every other: Way {
