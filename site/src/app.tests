@@ -19,6 +19,25 @@ test "Len's note opens for a new game, and afterward only from the menu" {
   expect tab.is_visible("Clock in")
 }
 
+test "the example in README.md runs as shown" {
+  tab = clock_in()
+  tab.click("DOT")
+  expect tab.is_visible("Might stop: whatever is on untraced cables 3 and 6.")
+  tab.click("Switch off")
+  expect tab.is_visible("1 of 8 retired")
+  tab.click("Wait for mail")
+  expect tab.texts(css(".today b")) == ["Mon 11 Jan"]
+  expect tab.texts(css(".letter h3")) == ["Gerald is sulking"]
+  expect tab.is_visible("Dev, Dispatch · Mon 4 Jan")
+  tab.click("Trace it to your log")
+  expect tab.is_visible("On Mon 4 Jan, Dev needed the parcel labels, which took:")
+  expect tab.texts(css(".causes .part")) == ["Cable 3", "DOT"]
+  expect tab.texts(css(".entry")) == ["No. 1, Mon 4 Jan, that morning: Switched off DOT"]
+
+  open_app(tab, "Noticeboard")
+  expect tab.texts(css(".stale h3")) == ["This week's dinners"]
+}
+
 test "starting again asks first, and the second year gets a card of its own" {
   tab = at_the_card([off(:dot)])
   tab.click("See what you missed")
